@@ -1,0 +1,19 @@
+# Notes
+
+## Open questions about the spec
+- **May a mapped port be honored?** The spec makes an exception for the marked call in its rule on
+  untrusted ports, but none in "every output mark is one that the port's table allows". So the call
+  refuses a mapped port. To honor that customer, list the port as untrusted, and then name it.
+- **What does a port without a translation table allow?** An untrusted port allows best effort
+  alone. A trusted port allows every mark, and so does an untrusted one that the marked call named.
+- **Should banning the marked call also ban trusted ports?** It doesn't, since uplinks need them and
+  the package can't tell an uplink from a customer. Whoever writes the table can trust any port.
+
+## Rules that must always hold
+1. The two congestion-notification bits of a byte are never altered.
+2. A packet from an untrusted port leaves marked best effort, unless the marked call named its port.
+3. Every output mark is one that the port's table allows.
+4. Rewriting an already rewritten byte changes nothing.
+5. The marked call changes only the ports that it names, and an operator can ban it.
+6. A table is refused exactly when something is wrong with it.
+7. A summary shows what the port really does to each of the 64 marks.
