@@ -6,4 +6,4 @@ must be proved
 must not panic
 must terminate
 
-part marks
+part marks, ports, trust_tables
