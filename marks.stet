@@ -3,12 +3,16 @@
 
 part of remarker
 
+import arrays
+
 const mark_count = 64
 
 // A differentiated-services code point (DSCP), such as 46 for expedited forwarding.
 pub type Mark = u8 where it < mark_count
 
 pub const best_effort: Mark = 0
+
+const all_marks: [Mark; mark_count] = arrays.filled_by(mark => Mark(mark))
 
 pub fn mark_of(traffic_class: u8) -> Mark {
   claim result == traffic_class / 4

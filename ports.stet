@@ -2,8 +2,6 @@
 
 part of remarker
 
-import arrays
-
 // How far a port's marks are believed.
 pub type Trust = trusted | untrusted
 
@@ -23,7 +21,7 @@ fn port_with(name: Str, trust: Trust) -> Port {
   claim result.name == name and result.trust == trust
 
   outputs: [Mark; mark_count] = match trust {
-    :trusted => arrays.filled_by(mark => Mark(mark))
+    :trusted => all_marks
     :untrusted => [best_effort; mark_count]
   }
 
