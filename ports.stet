@@ -3,26 +3,34 @@
 part of remarker
 
 // How far a port's marks are believed.
-pub type Trust = trusted | untrusted
+pub type Trust = trusted | untrusted | mapped(Translation)
 
-// `outputs` has the outgoing mark for each incoming one, so a rewrite is one lookup on any port.
-pub type Port { pub readonly name: Text, pub readonly trust: Trust, outputs: [Mark; mark_count] }
-  claim every mark: Mark { @outputs[mark] == mark_due(@trust, mark) }
-
-// The mark that a packet should leave with.
-pub spec fn mark_due(trust: Trust, mark: Mark) -> Mark {
-  match trust {
-    :trusted => mark
-    :untrusted => best_effort
+// Whether a port with this trust should turn one mark into the other.
+pub spec fn Trust.sends(self, from: Mark, to: Mark) -> Bool {
+  match self {
+    :trusted => to == from
+    :untrusted => to == best_effort
+    :mapped(translation) => translation.sends(from, to)
   }
 }
 
+pub spec fn Trust.is_sound(self) -> Bool {
+  if self is :mapped(translation) { translation.is_consistent() and translation.is_stable() }
+}
+
+// `outputs` has the outgoing mark for each incoming one, so a rewrite is one lookup on any port.
+pub type Port { pub readonly name: Text, pub readonly trust: Trust, outputs: [Mark; mark_count] }
+  claim @trust.is_sound()
+  claim every mark: Mark { @trust.sends(mark, @outputs[mark]) }
+
 fn port_with(name: Str, trust: Trust) -> Port {
+  proved require trust.is_sound()
   claim result.name == name and result.trust == trust
 
-  outputs: [Mark; mark_count] = match trust {
+  outputs = match trust {
     :trusted => all_marks
     :untrusted => [best_effort; mark_count]
+    :mapped(translation) => translation.outputs()
   }
 
   Port { name, trust, outputs }
@@ -30,7 +38,7 @@ fn port_with(name: Str, trust: Trust) -> Port {
 
 // Returns the traffic-class byte that a packet from this port leaves with.
 pub fn Port.rewrite(self, traffic_class: u8) -> u8 {
-  claim mark_of(result) == mark_due(@trust, mark_of(traffic_class))
+  claim @trust.sends(mark_of(traffic_class), mark_of(result))
   claim congestion_of(result) == congestion_of(traffic_class)
   claim never allocates
 

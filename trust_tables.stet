@@ -2,9 +2,6 @@
 
 part of remarker
 
-// One row of a table, as an engineer writes it.
-pub data PortSetting { name: Text, trust: Trust }
-
 // Ports that have passed validation.
 pub type TrustTable { ports: Map<Text, Port> }
   claim every name, port in @ports { port.name == name }
@@ -15,12 +12,42 @@ UnknownPort is Shown {
   fn text(self) -> Text { "port {@name} isn't in the table" }
 }
 
-pub data DuplicatePort { name: Text }
+pub data InvalidTable { problems: List<Problem> }
 
-pub fn TrustTable.new(settings: [PortSetting]) -> TrustTable fails DuplicatePort {
+InvalidTable is Shown {
+  fn text(self) -> Text { @problems.map(problem => "{problem}").join("; ") }
+}
+
+// Builds a table, or fails with the problems that `validate` finds.
+pub fn TrustTable.new(settings: [PortSetting]) -> TrustTable fails InvalidTable {
+  claim fails == not is_valid(settings)
+
+  // The table has the ports that were listed, each with its own trust, and no others.
+  claim if succeeds {
+    every setting in settings {
+      result.port(setting.name) is some(port) and port.trust == setting.trust
+    }
+  }
+
+  claim if succeeds {
+    every name: Text {
+      if result.port(name) is not none {
+        any setting in settings { setting.name == name }
+      }
+    }
+  }
+
+  problems = validate(settings)
+  if not problems.is_empty() { fail InvalidTable { problems } }
+
   var ports = Map<Text, Port>()
-  for setting in settings {
-    if ports.has(setting.name) { fail DuplicatePort { name: setting.name } }
+  for at, setting in settings {
+    invariant every name, port in ports {
+      port.name == name and any row in settings[..at] { row.name == name }
+    }
+
+    invariant every row in settings[..at] { ports.get(row.name)?.trust == row.trust }
+
     ports[setting.name] = port_with(setting.name, setting.trust)
   }
 

@@ -1,0 +1,35 @@
+fn mapped_port(name: Str, pairs: [(Mark, Mark)]) -> PortSetting {
+  rules = pairs.map(((from, to)) => Rule { from, to })
+  PortSetting { name, trust: :mapped(Translation { rules }) }
+}
+
+fn faulty_settings() -> List<PortSetting> {
+  [
+    mapped_port("shop", [(46, 34), (10, 8)]),
+    mapped_port("bank", [(46, 46)]),
+    mapped_port("shop", [(46, 46), (46, 34)]),
+  ]
+}
+
+expect validate([]) == []
+
+test "every row's problems are reported, in order" {
+  expect validate(faulty_settings()) == [
+    Problem { port: "shop", fault: :unstable(8) },
+    Problem { port: "shop", fault: :unstable(34) },
+    Problem { port: "shop", fault: :listed_again },
+    Problem { port: "shop", fault: :disputed(46) },
+  ]
+}
+
+test "a refusal says what to mend" {
+  expect "{InvalidTable { problems: validate(faulty_settings())[1..] }}"
+    == "port shop can output mark 34, so it has to map 34 to itself; "
+      + "port shop is listed more than once; "
+      + "port shop has rules that disagree about mark 46"
+}
+
+test "a port that's listed twice is refused even if its rows agree" {
+  home = PortSetting { name: "home", trust: :untrusted }
+  expect validate([home, home]) == [Problem { port: "home", fault: :listed_again }]
+}
