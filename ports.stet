@@ -18,14 +18,23 @@ pub spec fn Trust.is_sound(self) -> Bool {
   if self is :mapped(translation) { translation.is_consistent() and translation.is_stable() }
 }
 
-// `outputs` has the outgoing mark for each incoming one, so a rewrite is one lookup on any port.
-pub type Port { pub readonly name: Text, pub readonly trust: Trust, outputs: [Mark; mark_count] }
+pub type Port {
+  pub readonly name: Text,
+  pub readonly trust: Trust,
+  // Whether this is an untrusted port that `honoring_customer_marks` named.
+  pub readonly is_honored: Bool,
+  // The outgoing mark for each incoming one, so that a rewrite is one lookup on any port.
+  outputs: [Mark; mark_count],
+}
   claim @trust.is_sound()
-  claim every mark: Mark { @trust.sends(mark, @outputs[mark]) }
+  claim if @is_honored { @trust is :untrusted }
+  claim every mark: Mark {
+    if @is_honored { @outputs[mark] == mark } else { @trust.sends(mark, @outputs[mark]) }
+  }
 
 fn port_with(name: Str, trust: Trust) -> Port {
   proved require trust.is_sound()
-  claim result.name == name and result.trust == trust
+  claim result.name == name and result.trust == trust and not result.is_honored
 
   outputs = match trust {
     :trusted => all_marks
@@ -33,12 +42,17 @@ fn port_with(name: Str, trust: Trust) -> Port {
     :mapped(translation) => translation.outputs()
   }
 
-  Port { name, trust, outputs }
+  Port { name, trust, is_honored: false, outputs }
 }
 
 // Returns the traffic-class byte that a packet from this port leaves with.
 pub fn Port.rewrite(self, traffic_class: u8) -> u8 {
-  claim @trust.sends(mark_of(traffic_class), mark_of(result))
+  claim if @is_honored {
+    result == traffic_class
+  } else {
+    @trust.sends(mark_of(traffic_class), mark_of(result))
+  }
+
   claim congestion_of(result) == congestion_of(traffic_class)
   claim never allocates
 

@@ -37,13 +37,17 @@ pub fn TrustTable.new(settings: [PortSetting]) -> TrustTable fails InvalidTable 
     }
   }
 
+  claim if succeeds {
+    every _, port in result.ports { not port.is_honored }
+  }
+
   problems = validate(settings)
   if not problems.is_empty() { fail InvalidTable { problems } }
 
   var ports = Map<Text, Port>()
   for at, setting in settings {
     invariant every name, port in ports {
-      port.name == name and any row in settings[..at] { row.name == name }
+      port.name == name and not port.is_honored and any row in settings[..at] { row.name == name }
     }
 
     invariant every row in settings[..at] { ports.get(row.name)?.trust == row.trust }

@@ -1,0 +1,44 @@
+// The package's one opt-out, for a provider that sells premium service.
+
+part of remarker
+
+// Honoring a mapped port would let out marks that its translation doesn't allow.
+pub data MappedPort { name: Text }
+
+MappedPort is Shown {
+  fn text(self) -> Text {
+    "port {@name} is mapped, so its marks can't be honored as sent"
+  }
+}
+
+// Returns a table in which the named ports pass every mark as it was sent, and leaves this table as
+// it is. Naming a port that's trusted, or already honored, changes nothing.
+pub restricted fn TrustTable.honoring_customer_marks(self, names: [Text]) -> TrustTable
+    fails UnknownPort | MappedPort {
+  weakens "Customers on the named ports choose their own priority, up to network control."
+
+  claim succeeds
+    == every name in names { @port(name) is some(port) and port.trust is not :mapped(_) }
+
+  claim if succeeds {
+    every name: Text {
+      if names.has(name) and @port(name)?.trust == :untrusted {
+        result.port(name) is some(port) and port.trust is :untrusted and port.is_honored
+      } else {
+        result.port(name) == @port(name)
+      }
+    }
+  }
+
+  var ports = copy @ports
+  for name in names {
+    port = @port(name) else fail UnknownPort { name }
+    match port.trust {
+      :trusted => {}
+      :untrusted => ports[name] = Port { ..port, is_honored: true, outputs: all_marks }
+      :mapped(_) => fail MappedPort { name }
+    }
+  }
+
+  TrustTable { ports }
+}

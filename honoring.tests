@@ -1,0 +1,39 @@
+fn customers() -> TrustTable {
+  TrustTable.new([
+    PortSetting { name: "core", trust: :trusted },
+    PortSetting { name: "home", trust: :untrusted },
+    PortSetting { name: "studio", trust: :untrusted },
+    PortSetting { name: "shop", trust: :mapped(Translation { rules: [] }) },
+  ])
+}
+
+test "a named port passes every byte as it was sent, and its neighbor is still bleached" {
+  table = customers().honoring_customer_marks(["studio"])
+  for byte in 0..256 {
+    expect table.rewrite("studio", u8(byte)) == byte
+    expect table.rewrite("home", u8(byte)) == byte % 4
+  }
+}
+
+test "the first table still bleaches, so going back to it ends the premium service" {
+  strict = customers()
+  premium = strict.honoring_customer_marks(["studio"])
+  expect premium.rewrite("studio", 0xb8) == 0xb8
+  expect strict.rewrite("studio", 0xb8) == 0
+}
+
+test "a second call adds to the first" {
+  table = customers().honoring_customer_marks(["studio"]).honoring_customer_marks(["home"])
+  expect table.rewrite("studio", 0xb8) == 0xb8 and table.rewrite("home", 0xb8) == 0xb8
+}
+
+test "naming no port, a trusted one or an honored one changes nothing" {
+  table = customers().honoring_customer_marks(["studio"])
+  expect table.honoring_customer_marks([]) == table
+  expect table.honoring_customer_marks(["core", "studio", "studio"]) == table
+}
+
+test "an unknown port or a mapped one is refused" {
+  expect customers().honoring_customer_marks(["home", "hom"]) fails UnknownPort { name: "hom" }
+  expect customers().honoring_customer_marks(["home", "shop"]) fails MappedPort { name: "shop" }
+}
