@@ -6,4 +6,4 @@ must be proved
 must not panic
 must terminate
 
-part marks, translations, ports, validation, trust_tables, honoring
+part marks, translations, ports, validation, trust_tables, honoring, summaries

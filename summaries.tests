@@ -1,0 +1,41 @@
+fn one_of_each() -> List<Summary> {
+  rules: List<Rule> = [
+    Rule { from: 46, to: 34 },
+    Rule { from: 34, to: 34 },
+    Rule { from: 10, to: 10 },
+  ]
+  table = TrustTable.new([
+    PortSetting { name: "uplink", trust: :trusted },
+    PortSetting { name: "home", trust: :untrusted },
+    PortSetting { name: "shop", trust: :mapped(Translation { rules }) },
+    PortSetting { name: "studio", trust: :untrusted },
+  ])
+
+  table.honoring_customer_marks(["studio"]).summaries()
+}
+
+test "the summaries say what becomes of every mark, in the table's order" {
+  expect one_of_each().map(summary => "{summary}").join("\n") == """
+    uplink (trusted)
+      unchanged: 0-63
+    home (untrusted)
+      unchanged: 0
+      to 0: 1-63
+    shop (mapped)
+      unchanged: 0, 10, 34
+      to 0: 1-9, 11-33, 35-45, 47-63
+      to 34: 46
+    studio (honored)
+      unchanged: 0-63
+    """
+}
+
+test "a summary lists the marks that can leave its port" {
+  [uplink, home, shop, studio] = one_of_each() else panic("there are four ports")
+  expect uplink.allowed_marks().size == 64 and studio.allowed_marks().size == 64
+  expect home.allowed_marks() == [0]
+  expect shop.allowed_marks() == [0, 10, 34]
+}
+
+expect TrustTable.new([]).summaries() == []
+expect as_ranges([0, 1, 3, 62, 63]) == "0-1, 3, 62-63"
