@@ -1,0 +1,59 @@
+#!/bin/sh
+# Adds the package to an operator's program, and checks that the marked call can be banned there.
+set -e
+
+package=$PWD
+work=$(mktemp -d)
+trap 'rm -rf "$work"' EXIT
+cd "$work"
+mkdir src
+head -n 1 "$package/package.stet" > package.stet
+stet add "$package" edge/remarker > add.log
+cp package.stet without_limits
+
+set_limit() {
+  { cat without_limits; printf '\nlimits\n  %s\n' "$1"; } > package.stet
+}
+
+# Writes a program that runs the given line, and prints what becomes of a customer's voice packet.
+write_program() {
+  cat > src/main.stet <<END
+import edge/remarker { PortSetting, TrustTable }
+
+fn main() {
+  var table = TrustTable.new([PortSetting { name: "studio", trust: :untrusted }])
+  $1
+  Console.print("{table.rewrite("studio", 0xbb).hex(2)}")
+}
+END
+}
+
+expect_output() {
+  stet build src/main.stet -o program > build.log 2>&1 || { cat build.log; exit 1; }
+  output=$(./program)
+  [ "$output" = "$1" ] || { echo "expected $1, but got $output"; exit 1; }
+}
+
+expect_refusal() {
+  if stet build src/main.stet -o program > build.log 2>&1; then
+    echo "the program built, but should have been refused with: $1"
+    exit 1
+  fi
+  grep -qF "$1" build.log || { cat build.log; exit 1; }
+}
+
+marked_call=edge/remarker.TrustTable.honoring_customer_marks
+
+write_program 'table = table.honoring_customer_marks(["studio"])'
+set_limit "only src/main may use $marked_call"
+expect_output bb
+set_limit "nobody may use other opt-outs"
+expect_refusal 'nobody may use other opt-outs` refuses'
+set_limit "nobody may use $marked_call"
+expect_refusal "$marked_call, which nobody may use"
+
+# Under the ban, the rest of the package still works, and a port can't be honored by hand.
+write_program ''
+expect_output 03
+write_program 'table.ports["studio"].is_honored = true'
+expect_refusal 'private'
