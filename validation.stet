@@ -38,6 +38,7 @@ pub fn validate(settings: [PortSetting]) -> List<Problem> {
 
   var problems = List<Problem>(), seen = Set<Text>()
   for at, setting in settings {
+    // The rows so far have been judged as if they were the whole table.
     invariant problems.is_empty() == is_valid(settings[..at])
     invariant every name: Text {
       seen.has(name) == any row in settings[..at] { row.name == name }
