@@ -2,3 +2,84 @@
 
 A Stet package that rewrites DSCP marks at a network edge, from a table that says how far each port
 is trusted.
+
+| A port that's | Has its marks |
+|-|-|
+| `:trusted` | passed as they were sent |
+| `:untrusted` | bleached to best effort (0) |
+| `:mapped(translation)` | changed by the translation's rules. A mark with no rule becomes its `otherwise`, which is best effort unless you set it |
+
+Add it to your program with `stet add PATH/TO/THIS/FOLDER edge/remarker`. It needs no grants.
+
+```stet
+import edge/remarker { PortSetting, Rule, Translation, TrustTable }
+
+fn main() {
+  // The shop's voice (46) is carried as video (34), and its other marks are bleached.
+  shop = Translation { rules: [Rule { from: 46, to: 34 }, Rule { from: 34, to: 34 }] }
+  table = TrustTable.new([
+    PortSetting { name: "uplink", trust: :trusted },
+    PortSetting { name: "home", trust: :untrusted },
+    PortSetting { name: "shop", trust: :mapped(shop) },
+  ])
+
+  Console.print(table.rewrite("home", 0xbb).hex(2))  // 03
+  Console.print(table.rewrite("shop", 0xbb).hex(2))  // 8b
+  for summary in table.summaries() { Console.print("{summary}") }
+}
+```
+
+The shop's summary reads:
+
+    shop (mapped)
+      unchanged: 0, 34
+      to 0: 1-33, 35-45, 47-63
+      to 34: 46
+
+demo/main.stet is a longer example. Build it with `stet build demo/main.stet -o tmp/demo`.
+
+## Calls
+| Call | What it does |
+|-|-|
+| `validate(settings)` | Lists the problems: a port that's listed twice, rules that disagree about a mark, or an output mark that the port doesn't map to itself, and so would rewrite again. |
+| `TrustTable.new(settings)` | Builds a table, or fails with `InvalidTable`, which holds those problems. |
+| `table.rewrite(name, byte)` | Rewrites a traffic-class byte, or fails with `UnknownPort`. |
+| `table.port(name)`, `port.rewrite(byte)` | Finds a port once, for a packet loop. Each rewrite is then one array lookup. |
+| `table.summaries()`, `port.summary()` | Gives the output for each of the 64 marks, as an array and as text. A summary's `allowed_marks()` are those that can leave the port. |
+| `mark_of(byte)`, `congestion_of(byte)`, `with_mark(byte, mark)` | Take a byte apart, and put it together. |
+
+A `Mark` is 0 to 63, and `Mark.of(n)` checks a number from outside. The package sees only the one
+byte, so if you change it in an IPv4 header, update the header's checksum.
+
+## Honoring a customer's marks
+```stet
+premium = table.honoring_customer_marks(["home"])
+```
+In the table that this returns, the named ports pass every mark as it was sent, even the network
+control ones. The call fails with `UnknownPort` or `MappedPort` if it names such a port.
+
+It's an opt-out. To ban it, put this in your program's package.stet:
+
+    limits
+      nobody may use edge/remarker.TrustTable.honoring_customer_marks
+
+To allow it in one module, write `only src/premium` in place of `nobody`. A ban doesn't stop anyone
+from listing a port as `:trusted`, so review the table too.
+
+## What's proved
+These hold for every byte and every table. proved.stet states the first five.
+- The two congestion-notification bits are never altered.
+- A packet from an untrusted port leaves marked best effort, unless the marked call named its port.
+  Then it keeps its mark, as it does on a trusted port.
+- A mapped port follows its rules, and only outputs a mark that's a rule's `to` or its `otherwise`.
+- Rewriting an already rewritten byte on the same port changes nothing.
+- A table is refused exactly when it has one of the three problems above.
+- The marked call changes only the untrusted ports that it names, and fails exactly when it names an
+  unknown port or a mapped one.
+- A port's summary has the marks that its `rewrite` gives, and its `allowed_marks()` are just those.
+- Every call ends without a panic, given enough memory, and `port.rewrite` doesn't allocate.
+
+## What's only tested
+- Which problems are reported for a bad table, which failure the marked call gives, and their wording.
+- That `summaries()` lists every port in order, and each summary's label and text.
+- That the marked call can be banned, which test/ban.sh tries in a program of its own.
