@@ -3,8 +3,6 @@
 
 part of remarker
 
-import arrays
-
 const mark_count = 64
 
 // A differentiated-services code point (DSCP), such as 46 for expedited forwarding.
@@ -12,7 +10,13 @@ pub type Mark = u8 where it < mark_count
 
 pub const best_effort: Mark = 0
 
-const all_marks: [Mark; mark_count] = arrays.filled_by(mark => Mark(mark))
+const all_marks = marks_in_order()
+
+fn marks_in_order() -> [Mark; mark_count] {
+  var marks = [best_effort; mark_count]
+  for mark in 0..mark_count { marks[mark] = Mark(mark) }
+  marks
+}
 
 pub fn mark_of(traffic_class: u8) -> Mark {
   claim result == traffic_class / 4
