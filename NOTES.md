@@ -14,7 +14,8 @@
 2. A packet from an untrusted port leaves marked best effort, unless the marked call named its port.
 3. Every output mark is one that the port's table allows.
 4. Rewriting an already rewritten byte changes nothing.
-5. The marked call changes only the ports that it names, and an operator can ban it.
+5. The marked call changes only the ports that it names, and an operator can ban it. No other call
+   can honor a port.
 6. A table is refused exactly when something is wrong with it.
 7. A summary shows what the port really does to each of the 64 marks.
 

@@ -11,6 +11,15 @@ MappedPort is Shown {
   }
 }
 
+// Shows that the marked call named this port. An honored port has to hold one.
+type Waiver { port: Text } where signs_waiver()
+
+// This tests nothing. Any code that makes or changes a Waiver counts as calling it, even here, so
+// the claim below keeps all such code behind the call that an operator can ban.
+fn signs_waiver() -> Bool { true }
+
+claim never uses signs_waiver except [TrustTable.honoring_customer_marks]
+
 // Returns a table in which the named ports pass every mark as it was sent, and leaves this table as
 // it is. Naming a port that's trusted, or already honored, changes nothing.
 pub restricted fn TrustTable.honoring_customer_marks(self, names: [Text]) -> TrustTable
@@ -35,7 +44,10 @@ pub restricted fn TrustTable.honoring_customer_marks(self, names: [Text]) -> Tru
     port = @port(name) else fail UnknownPort { name }
     match port.trust {
       :trusted => {}
-      :untrusted => ports[name] = Port { ..port, is_honored: true, outputs: all_marks }
+      :untrusted => {
+        waiver = Waiver { port: name }
+        ports[name] = Port { ..port, is_honored: true, outputs: all_marks, waiver }
+      }
       :mapped(_) => fail MappedPort { name }
     }
   }

@@ -25,9 +25,12 @@ pub type Port {
   pub readonly is_honored: Bool,
   // The outgoing mark for each incoming one, so that a rewrite is one lookup on any port.
   outputs: [Mark; mark_count],
+  waiver: Waiver? = none,
 }
   claim @trust.is_sound()
   claim if @is_honored { @trust is :untrusted }
+  // Only the marked call can make a waiver, so no other code can honor a port.
+  claim if @is_honored { @waiver is some(waiver) and waiver.port == @name }
   claim every mark: Mark {
     if @is_honored { @outputs[mark] == mark } else { @trust.sends(mark, @outputs[mark]) }
   }
