@@ -28,4 +28,5 @@
 - A translation's `otherwise` has to map to itself only if some mark has no rule.
 - The marked call leaves the table that it's given as it was, and a second call adds to the first.
   To end a premium service, call it on the first table again, without that port.
+- If the marked call names several ports that it refuses, its failure is about the first of them.
 - Naming a trusted port, or an honored one, in the marked call changes nothing.

@@ -29,6 +29,12 @@ pub restricted fn TrustTable.honoring_customer_marks(self, names: [Text]) -> Tru
   claim succeeds
     == every name in names { @port(name) is some(port) and port.trust is not :mapped(_) }
 
+  // A refusal names a port that was asked for, and gives the true reason.
+  claim if fails UnknownPort { name } { names.has(name) and @port(name) is none }
+  claim if fails MappedPort { name } {
+    names.has(name) and @port(name) is some(port) and port.trust is :mapped(_)
+  }
+
   claim if succeeds {
     every name: Text {
       if names.has(name) and @port(name)?.trust == :untrusted {

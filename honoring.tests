@@ -37,3 +37,21 @@ test "an unknown port or a mapped one is refused" {
   expect customers().honoring_customer_marks(["home", "hom"]) fails UnknownPort { name: "hom" }
   expect customers().honoring_customer_marks(["home", "shop"]) fails MappedPort { name: "shop" }
 }
+
+// Returns what the caller is told when the marked call is refused.
+fn refusal_of(names: [Text]) -> Text? {
+  _ = customers().honoring_customer_marks(names) catch e { return "{e}" }
+  none
+}
+
+test "a refusal says which port is at fault, and why" {
+  expect refusal_of(["home", "hom"]) == "port hom isn't in the table"
+  expect refusal_of(["home", "shop"])
+    == "port shop is mapped, so its marks can't be honored as sent"
+}
+
+test "of several ports that are refused, the first is reported" {
+  expect customers().honoring_customer_marks(["shop", "hom"]) fails MappedPort { name: "shop" }
+  expect customers().honoring_customer_marks(["hom", "shop"]) fails UnknownPort { name: "hom" }
+  expect customers().honoring_customer_marks(["b", "a"]) fails UnknownPort { name: "b" }
+}

@@ -36,6 +36,11 @@ pub fn mark_sent_on_after_honoring(
 ) -> u8 {
   require settings.has(row)
 
+  claim succeeds
+    == (remarker.is_valid(settings) and every name in premium {
+      any other in settings { other.name == name and other.trust is not :mapped(_) }
+    })
+
   claim if succeeds {
     if row.trust is :untrusted and premium.has(row.name) {
       result == byte / 4

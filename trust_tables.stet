@@ -59,11 +59,17 @@ pub fn TrustTable.new(settings: [PortSetting]) -> TrustTable fails InvalidTable 
 }
 
 // Finds a port, so that its packets can be rewritten without looking up its name for each one.
-pub fn TrustTable.port(self, name: Str) -> read Port? { @ports.get(name) }
+pub fn TrustTable.port(self, name: Str) -> read Port? {
+  claim (result is not none) == @ports.has(name)
+  claim if result is some(port) { port.name == name }
+
+  @ports.get(name)
+}
 
 // Returns the traffic-class byte that a packet from the named port leaves with.
 pub fn TrustTable.rewrite(self, name: Str, traffic_class: u8) -> u8 fails UnknownPort {
   claim fails == (@port(name) is none)
+  claim if fails UnknownPort { name: missing } { missing == name }
   claim if succeeds {
     @port(name) is some(found) and result == found.rewrite(traffic_class)
   }

@@ -31,6 +31,11 @@ test "a port is known only by its exact name" {
   expect edge().rewrite(name, 0xb8) fails UnknownPort { .. }
 }
 
+test "a packet from an unknown port is refused with that port's name" {
+  expect edge().rewrite("office", 0xb8) fails UnknownPort { name: "office" }
+  expect "{UnknownPort { name: "office" }}" == "port office isn't in the table"
+}
+
 test "a port can't be listed twice" {
   expect TrustTable.new([
     PortSetting { name: "home", trust: :untrusted },
