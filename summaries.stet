@@ -30,25 +30,70 @@ pub fn Summary.allowed_marks(self) -> List<Mark> {
   all_marks.filter(mark => @outputs.has(mark))
 }
 
+// One line of a summary's text. Its marks leave as `to`, or unchanged if that's none.
+data Line { to: Mark?, marks: List<Mark> }
+
+fn Summary.lines(self) -> List<Line> {
+  // What a line says is true, and no mark is left out.
+  claim every line in result {
+    every mark in line.marks { @outputs[mark] == (line.to else mark) }
+  }
+
+  claim every mark: Mark {
+    any line in result { line.marks.has(mark) }
+  }
+
+  var lines = List<Line>()
+  unchanged = all_marks.filter(mark => @outputs[mark] == mark)
+  if not unchanged.is_empty() { lines.push(Line { to: none, marks: unchanged }) }
+  allowed = @allowed_marks()
+  for at, output in allowed {
+    invariant every mark: Mark {
+      if @outputs[mark] == mark or allowed[..at].has(@outputs[mark]) {
+        any line in lines { line.marks.has(mark) }
+      }
+    }
+
+    changed = all_marks.filter(mark => @outputs[mark] == output and mark != output)
+    if not changed.is_empty() { lines.push(Line { to: output, marks: changed }) }
+  }
+
+  lines
+}
+
 // Each of the 64 marks appears once, in a line that says what becomes of it.
 Summary is Shown {
   fn text(self) -> Text {
-    var lines: List<Text> = ["{@port} ({@treatment.name})"]
-    unchanged = all_marks.filter(mark => @outputs[mark] == mark)
-    if not unchanged.is_empty() { lines.push("  unchanged: {as_ranges(unchanged)}") }
-    for output in @allowed_marks() {
-      changed = all_marks.filter(mark => @outputs[mark] == output and mark != output)
-      if not changed.is_empty() { lines.push("  to {output}: {as_ranges(changed)}") }
+    var text = "{@port} ({@treatment.name})"
+    for line in @lines() {
+      heading = if line.to is some(output) { "to {output}" } else { "unchanged" }
+      text.add("\n  {heading}: {as_ranges(line.marks)}")
     }
 
-    lines.join("\n")
+    text
   }
 }
 
 // Writes marks that are in rising order as in "1-9, 11, 47-63".
 fn as_ranges(marks: [Mark]) -> Text {
+  ranges_of(marks)
+    .map(((low, high)) => if low == high { "{low}" } else { "{low}-{high}" })
+    .join(", ")
+}
+
+// Returns the first and last of each run of consecutive marks.
+fn ranges_of(marks: [Mark]) -> List<(Mark, Mark)> {
+  claim every mark: Mark {
+    marks.has(mark) == any range in result { range.0 <= mark <= range.1 }
+  }
+
   var ranges = List<(Mark, Mark)>()
-  for mark in marks {
+  for at, mark in marks {
+    invariant every range in ranges { range.0 <= range.1 }
+    invariant every earlier: Mark {
+      marks[..at].has(earlier) == any range in ranges { range.0 <= earlier <= range.1 }
+    }
+
     if edit ranges.last() is some(range) and range.1 + 1 == mark {
       range.1 = mark
     } else {
@@ -56,5 +101,5 @@ fn as_ranges(marks: [Mark]) -> Text {
     }
   }
 
-  ranges.map(((low, high)) => if low == high { "{low}" } else { "{low}-{high}" }).join(", ")
+  ranges
 }
