@@ -64,7 +64,7 @@ fn Summary.lines(self) -> List<Line> {
 // Each of the 64 marks appears once, in a line that says what becomes of it.
 Summary is Shown {
   fn text(self) -> Text {
-    var text = "{@port} ({@treatment.name})"
+    var text = "{printable(@port)} ({@treatment.name})"
     for line in @lines() {
       heading = if line.to is some(output) { "to {output}" } else { "unchanged" }
       text.add("\n  {heading}: {as_ranges(line.marks)}")
@@ -72,6 +72,20 @@ Summary is Shown {
 
     text
   }
+}
+
+// Any text can name a port, and a line break or a terminal code in it could forge or hide lines.
+fn printable(name: Str) -> Text {
+  var text = ""
+  for char in name.chars {
+    if char.is_unsafe_to_print() {
+      text.add("\\u\{{Int(char).hex(1)}}")
+    } else {
+      text.push_char(char)
+    }
+  }
+
+  text
 }
 
 // Writes marks that are in rising order as in "1-9, 11, 47-63".

@@ -96,3 +96,31 @@ test "a port that changes every mark has no line for unchanged ones" {
       to 63: 0-62
     """
 }
+
+test "a port's name can't forge the lines of a summary" {
+  name = "home (untrusted)\n  unchanged: 0\n  to 0: 1-63\nuplink"
+  table = TrustTable.new([PortSetting { name, trust: :trusted }])
+  expect "{table.summaries()[0]}".lines() == [
+    `home (untrusted)\u{a}  unchanged: 0\u{a}  to 0: 1-63\u{a}uplink (trusted)`,
+    "  unchanged: 0-63",
+  ]
+}
+
+fn heading_for(name: Str) -> Text {
+  "{Summary { port: name, treatment: :trusted, outputs: [0; 64] }}".lines()[0]
+}
+
+test heading_for {
+  "ge-0/0/1 Zürich"  => "ge-0/0/1 Zürich (trusted)"
+  `edge\1 "a"`       => `edge\1 "a" (trusted)`
+  "a\rb"             => `a\u{d}b (trusted)`
+  "\u{1b}[8mhidden"  => `\u{1b}[8mhidden (trusted)`
+  "\u{202e}reversed" => `\u{202e}reversed (trusted)`
+}
+
+test "the text reads back whatever the port is named" (summary: Summary) {
+  text = "{summary}"
+  expect text.lines()[0].ends_with(" ({summary.treatment.name})")
+  expect read_outputs(text) == summary.outputs.map(mark => Int(mark))
+  for char in text.chars { expect char == '\n' or not char.is_unsafe_to_print() }
+}
