@@ -45,6 +45,8 @@ pub restricted fn TrustTable.honoring_customer_marks(self, names: [Text]) -> Tru
     }
   }
 
+  claim if succeeds { result.names() == @names() }
+
   var ports = copy @ports
   for name in names {
     port = @port(name) else fail UnknownPort { name }

@@ -1,7 +1,7 @@
 // The package's promises, proved of the calls that a user makes. They're worded apart from the
 // code's own definitions, so a byte's mark is `byte / 4` here, and its congestion bits `byte % 4`.
 
-import ./remarker { PortSetting, Trust, TrustTable }
+import ./remarker { PortSetting, Summary, Trust, TrustTable }
 
 pub proof fn congestion_bits_are_never_altered(table: TrustTable, name: Text, byte: u8) {
   require table.port(name) is not none
@@ -36,11 +36,7 @@ pub fn mark_sent_on_after_honoring(
 ) -> u8 {
   require settings.has(row)
 
-  claim succeeds
-    == (remarker.is_valid(settings) and every name in premium {
-      any other in settings { other.name == name and other.trust is not :mapped(_) }
-    })
-
+  claim succeeds == (remarker.is_valid(settings) and can_honor(settings, premium))
   claim if succeeds {
     if row.trust is :untrusted and premium.has(row.name) {
       result == byte / 4
@@ -50,6 +46,36 @@ pub fn mark_sent_on_after_honoring(
   }
 
   TrustTable.new(settings).honoring_customer_marks(premium).rewrite(row.name, byte) / 4
+}
+
+// Follows the rows that an engineer wrote to the summaries that they review.
+pub fn summaries_after_honoring(settings: [PortSetting], premium: [Text]) -> List<Summary> {
+  claim succeeds == (remarker.is_valid(settings) and can_honor(settings, premium))
+  claim if succeeds { result.size == settings.size }
+  claim if succeeds {
+    every at, row in settings { describes(result[at], row, is_named: premium.has(row.name)) }
+  }
+
+  TrustTable.new(settings).honoring_customer_marks(premium).summaries()
+}
+
+// Each name is that of a row, which isn't mapped.
+spec fn can_honor(settings: [PortSetting], premium: [Text]) -> Bool {
+  every name in premium {
+    any row in settings { row.name == name and row.trust is not :mapped(_) }
+  }
+}
+
+// The summary has the row's name and its label, and a port that's shown as untrusted does bleach.
+spec fn describes(summary: Summary, row: PortSetting, is_named: Bool) -> Bool {
+  summary.port == row.name and match summary.treatment {
+    :trusted => row.trust is :trusted
+    :untrusted => row.trust is :untrusted
+      and not is_named
+      and every output in summary.outputs { output == 0 }
+    :mapped => row.trust is :mapped(_)
+    :honored => row.trust is :untrusted and is_named
+  }
 }
 
 // The port did as its row says.

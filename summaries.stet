@@ -8,11 +8,22 @@ pub type Treatment = trusted | untrusted | mapped | honored
 pub data Summary { port: Text, treatment: Treatment, outputs: [Mark; mark_count] }
 
 // Summarizes each port, in the order that they were listed.
-pub fn TrustTable.summaries(self) -> List<Summary> { @ports.map((_, port) => port.summary()) }
+pub fn TrustTable.summaries(self) -> List<Summary> {
+  claim result.size == @names().size
+  claim every at, name in @names() { @port(name) is some(port) and result[at] == port.summary() }
+
+  @ports.map((_, port) => port.summary())
+}
 
 pub fn Port.summary(self) -> Summary {
   claim result.port == @name
   claim every byte: u8 { mark_of(@rewrite(byte)) == result.outputs[mark_of(byte)] }
+  claim match result.treatment {
+    :trusted => @trust is :trusted
+    :untrusted => @trust is :untrusted and not @is_honored
+    :mapped => @trust is :mapped(_)
+    :honored => @is_honored
+  }
 
   treatment: Treatment = match @trust {
     :trusted => :trusted
@@ -26,7 +37,11 @@ pub fn Port.summary(self) -> Summary {
 // Returns the marks that can leave the port, in rising order.
 pub fn Summary.allowed_marks(self) -> List<Mark> {
   claim every mark: Mark { result.has(mark) == @outputs.has(mark) }
+  claim every i in 0..result.size {
+    every j in 0..i { result[j] < result[i] }
+  }
 
+  prove every i in 0..mark_count { all_marks[i] == i }
   all_marks.filter(mark => @outputs.has(mark))
 }
 

@@ -6,6 +6,9 @@ part of remarker
 pub type TrustTable { ports: Map<Text, Port> }
   claim every name, port in @ports { port.name == name }
 
+// The names of the ports, in the order that they were listed.
+pub spec fn TrustTable.names(self) -> [Text] { @ports.keys() }
+
 pub data UnknownPort { name: Text }
 
 UnknownPort is Shown {
@@ -36,6 +39,8 @@ pub fn TrustTable.new(settings: [PortSetting]) -> TrustTable fails InvalidTable 
       }
     }
   }
+
+  claim if succeeds { result.names() == settings.map(setting => setting.name) }
 
   claim if succeeds {
     every _, port in result.ports { not port.is_honored }
