@@ -43,9 +43,22 @@ pub spec fn Translation.is_stable(self) -> Bool {
   }
 }
 
+// Two rules turn this mark into different ones.
+pub spec fn Translation.disputes(self, mark: Mark) -> Bool {
+  any a in @rules {
+    any b in @rules { a.from == mark and b.from == mark and a.to != b.to }
+  }
+}
+
+// This mark can come out, but would be changed if it went in again.
+pub spec fn Translation.rewrites_again(self, mark: Mark) -> Bool {
+  not @sends(mark, mark) and any from: Mark { @sends(from, mark) }
+}
+
 // Returns the marks that rules disagree about, in rising order.
 fn Translation.disputed_marks(self) -> List<Mark> {
   claim result.is_empty() == @is_consistent()
+  claim every mark: Mark { result.has(mark) == @disputes(mark) }
 
   outputs = @outputs()
   all_marks.filter(mark => @rules.any(rule => rule.from == mark and rule.to != outputs[mark]))
@@ -54,6 +67,9 @@ fn Translation.disputed_marks(self) -> List<Mark> {
 // Returns the marks that can come out, but that a second rewrite would change, in rising order.
 fn Translation.unstable_marks(self) -> List<Mark> {
   claim if @is_consistent() { result.is_empty() == @is_stable() }
+  claim if @is_consistent() {
+    every mark: Mark { result.has(mark) == @rewrites_again(mark) }
+  }
 
   outputs = @outputs()
   unstable = all_marks.filter(mark => outputs.has(mark) and outputs[mark] != mark)
@@ -63,5 +79,27 @@ fn Translation.unstable_marks(self) -> List<Mark> {
     outputs.find(to) is some(from) and @sends(Mark(from), to) and not @sends(to, to)
   }
 
+  prove every mark: Mark {
+    if @is_consistent() {
+      (outputs.has(mark) and outputs[mark] != mark) == @rewrites_again(mark)
+    }
+  } by {
+    outputs_show_instability(self, outputs, mark)
+  }
+
   unstable
+}
+
+proof fn outputs_show_instability(
+  translation: Translation,
+  outputs: [Mark; mark_count],
+  mark: Mark,
+) {
+  require every from: Mark { translation.sends(from, outputs[from]) }
+
+  claim if translation.is_consistent() {
+    (outputs.has(mark) and outputs[mark] != mark) == translation.rewrites_again(mark)
+  }
+
+  prove if outputs.find(mark) is some(from) { translation.sends(Mark(from), mark) }
 }

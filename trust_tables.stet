@@ -24,6 +24,7 @@ InvalidTable is Shown {
 // Builds a table, or fails with the problems that `validate` finds.
 pub fn TrustTable.new(settings: [PortSetting]) -> TrustTable fails InvalidTable {
   claim fails == not is_valid(settings)
+  claim if fails InvalidTable { problems: reported } { reported == validate(settings) }
 
   // The table has the ports that were listed, each with its own trust, and no others.
   claim if succeeds {

@@ -32,14 +32,40 @@ pub spec fn is_valid(settings: [PortSetting]) -> Bool {
   }
 }
 
+// Whether the row at this position really has the problem.
+pub spec fn row_has(settings: [PortSetting], at: Int, problem: Problem) -> Bool {
+  0 <= at < settings.size
+    and settings[at].name == problem.port
+    and if problem.fault is :listed_again {
+      any row in settings[..at] { row.name == problem.port }
+    } else {
+      settings[at].trust.has_fault(problem.fault)
+    }
+}
+
+spec fn Trust.has_fault(self, fault: Fault) -> Bool {
+  self is :mapped(translation) and match fault {
+    :listed_again => false
+    :disputed(mark) => translation.disputes(mark)
+    :unstable(mark) => translation.is_consistent() and translation.rewrites_again(mark)
+  }
+}
+
 // Returns the problems of all the rows, in the table's order.
 pub fn validate(settings: [PortSetting]) -> List<Problem> {
   claim result.is_empty() == is_valid(settings)
+  claim every problem: Problem {
+    result.has(problem) == any row in 0..settings.size { row_has(settings, row, problem) }
+  }
 
   var problems = List<Problem>(), seen = Set<Text>()
   for at, setting in settings {
     // The rows so far have been judged as if they were the whole table.
     invariant problems.is_empty() == is_valid(settings[..at])
+    invariant every problem: Problem {
+      problems.has(problem) == any row in 0..at { row_has(settings, row, problem) }
+    }
+
     invariant every name: Text {
       seen.has(name) == any row in settings[..at] { row.name == name }
     }
@@ -57,6 +83,7 @@ pub fn validate(settings: [PortSetting]) -> List<Problem> {
 
 fn Trust.faults(self) -> List<Fault> {
   claim result.is_empty() == @is_sound()
+  claim every fault: Fault { result.has(fault) == @has_fault(fault) }
 
   :mapped(translation) = self else return []
 
