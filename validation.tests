@@ -29,6 +29,22 @@ test "a refusal says what to mend" {
       + "port shop has rules that disagree about mark 46"
 }
 
+test "each problem's wording has its own port and mark" (port: Text, mark: Mark) {
+  expect "{Problem { port, fault: :listed_again }}" == "port {port} is listed more than once"
+  expect "{Problem { port, fault: :disputed(mark) }}"
+    == "port {port} has rules that disagree about mark {mark}"
+  expect "{Problem { port, fault: :unstable(mark) }}"
+    == "port {port} can output mark {mark}, so it has to map {mark} to itself"
+}
+
+test "a long refusal leaves out no problem" {
+  // Each mark is sent to the next, so all 64 would be rewritten again.
+  problems = validate([mapped_port("shop", all_marks.map(mark => (mark, Mark((mark + 1) % 64))))])
+  expect problems == all_marks.map(mark => Problem { port: "shop", fault: :unstable(mark) })
+  expect "{InvalidTable { problems }}".split_text("; ").map(part => Text(part))
+    == problems.map(problem => "{problem}")
+}
+
 test "a port that's listed twice is refused even if its rows agree" {
   home = PortSetting { name: "home", trust: :untrusted }
   expect validate([home, home]) == [Problem { port: "home", fault: :listed_again }]

@@ -1,7 +1,7 @@
 // Compares the package, as a user sees it, with a plain reading of the spec on generated tables.
 
-import remarker { InvalidTable, Mark, MappedPort, PortSetting, Rule, Translation, Trust }
-import remarker { TrustTable, UnknownPort }
+import remarker { Fault, InvalidTable, Mark, MappedPort, PortSetting, Problem, Rule }
+import remarker { Translation, Trust, TrustTable, UnknownPort }
 
 // There are few names and marks, so that rows and rules often collide.
 type Name = a | b | c | d
@@ -38,6 +38,32 @@ fn is_acceptable(settings: [PortSetting], row: PortSetting) -> Bool {
   table.rules.all(rule => outputs[rule.from] == rule.to) and outputs.all(to => outputs[to] == to)
 }
 
+fn plain_faults(trust: Trust) -> List<Fault> {
+  :mapped(table) = trust else return []
+  var disputed = List<Fault>(), unstable = List<Fault>()
+  outputs = List.filled_by(64, mark => plain_mark(trust, mark))
+  for mark in 0..64 {
+    targets = table.rules.filter(rule => rule.from == mark).map(rule => rule.to)
+    if Set.of(targets).size > 1 { disputed.push(:disputed(Mark(mark))) }
+    if outputs.has(mark) and outputs[mark] != mark { unstable.push(:unstable(Mark(mark))) }
+  }
+
+  if disputed.is_empty() { unstable } else { disputed }
+}
+
+fn plain_problems(settings: [PortSetting]) -> List<Problem> {
+  var problems = List<Problem>()
+  for at, row in settings {
+    if settings[..at].any(earlier => earlier.name == row.name) {
+      problems.push(Problem { port: row.name, fault: :listed_again })
+    }
+
+    for fault in plain_faults(row.trust) { problems.push(Problem { port: row.name, fault }) }
+  }
+
+  problems
+}
+
 fn expect_like_model(table: TrustTable, settings: [PortSetting], premium: [Text]) {
   summaries = table.summaries()
   expect summaries.map(summary => summary.port) == settings.map(row => row.name)
@@ -57,11 +83,29 @@ test "a table is refused or obeyed as the model says" (rows: List<Row>) {
   } else {
     expect TrustTable.new(settings) fails InvalidTable { .. }
     problems = remarker.validate(settings)
+    expect problems == plain_problems(settings)
     for row in settings {
       is_blamed = problems.any(problem => problem.port == row.name)
       expect is_blamed == not is_acceptable(settings, row)
     }
   }
+}
+
+test "problems are listed as the model says, with any names and marks" (
+  settings: List<PortSetting>,
+) {
+  expect remarker.validate(settings) == plain_problems(settings)
+}
+
+test "a translation over all 64 marks is obeyed" (rules: List<Rule>, otherwise: Mark) {
+  // Each output is sent to itself, and a rule that disagrees with an earlier one is left out.
+  var kept: List<Rule> = [Rule { from: otherwise, to: otherwise }]
+  for rule in rules.map(rule => Rule { from: rule.to, to: rule.to }) + rules {
+    if kept.all(earlier => earlier.from != rule.from) { kept.push(rule) }
+  }
+
+  settings = [PortSetting { name: "shop", trust: :mapped(Translation { rules: kept, otherwise }) }]
+  expect_like_model(TrustTable.new(settings), settings, [])
 }
 
 test "honoring changes the named ports, or is refused" (rows: List<Row>, names: List<Name>) {
