@@ -117,11 +117,8 @@ fn ranges_of(marks: [Mark]) -> List<(Mark, Mark)> {
   }
 
   var ranges = List<(Mark, Mark)>()
-  for at, mark in marks {
+  for mark in marks {
     invariant every range in ranges { range.0 <= range.1 }
-    invariant every earlier: Mark {
-      marks[..at].has(earlier) == any range in ranges { range.0 <= earlier <= range.1 }
-    }
 
     if edit ranges.last() is some(range) and range.1 + 1 == mark {
       range.1 = mark

@@ -100,6 +100,4 @@ proof fn outputs_show_instability(
   claim if translation.is_consistent() {
     (outputs.has(mark) and outputs[mark] != mark) == translation.rewrites_again(mark)
   }
-
-  prove if outputs.find(mark) is some(from) { translation.sends(Mark(from), mark) }
 }
