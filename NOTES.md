@@ -17,7 +17,7 @@
 5. The marked call changes only the ports that it names, and an operator can ban it. No other call
    can honor a port.
 6. A table is refused exactly when something is wrong with it.
-7. A summary shows what the port really does to each of the 64 marks.
+7. A summary, and its text, show what the port really does to each of the 64 marks.
 
 ## Other rules
 - Port names are compared exactly, so case and spaces matter. Any text can be a name.
@@ -25,8 +25,9 @@
   such as `\u{a}`, so that a name can't forge or hide a line. Its `port` field has the exact name.
 - A table may be empty, and so may a translation's rules.
 - A port that's listed twice is refused even if its rows agree. A rule that's repeated is accepted.
-- Problems are listed in the order of the rows, and by rising mark within a row. While a port's rules
-  disagree, its outputs aren't checked, so mending it can bring up more problems.
+- Problems are listed in the order of the rows, and by rising mark within a row, after a repeated
+  name. While a port's rules disagree, its outputs aren't checked, so mending it can bring up more
+  problems.
 - A translation's `otherwise` has to map to itself only if some mark has no rule.
 - The marked call leaves the table that it's given as it was, and a second call adds to the first.
   To end a premium service, call it on the first table again, without that port.

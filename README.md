@@ -74,12 +74,37 @@ These hold for every byte and every table. proved.stet states the first five.
 - A mapped port follows its rules, and only outputs a mark that's a rule's `to` or its `otherwise`.
 - Rewriting an already rewritten byte on the same port changes nothing.
 - A table is refused exactly when it has one of the three problems above.
+- Each problem that's reported is real, and has the right port and mark. None is left out, except
+  that a row's outputs aren't checked while its rules disagree.
 - The marked call changes only the untrusted ports that it names, and fails exactly when it names an
-  unknown port or a mapped one.
-- A port's summary has the marks that its `rewrite` gives, and its `allowed_marks()` are just those.
-- Every call ends without a panic, given enough memory, and `port.rewrite` doesn't allocate.
+  unknown port or a mapped one. The failure names such a port, and says truly which kind it is.
+- An honored port holds a private waiver for its own name. The compiler checks that no function but
+  the marked call makes one, which also covers a function that's added to the package later.
+- `summaries()` has one summary for each port, in the table's order, with the right name and label.
+- A port's summary has the marks that its `rewrite` gives, and its `allowed_marks()` are just those,
+  in rising order.
+- The lines that are chosen for a summary's text cover all 64 marks, and each is true of its marks.
+  Joining marks into ranges neither adds nor drops one.
+- Every call ends without a panic, given enough memory.
+
+## Where the proofs stop
+- They take the table as it's written, so they can't tell that a customer was listed as `:trusted`.
+  Nor would the waiver stop a new function that made a port `:trusted`, or a waiver in a constant.
+- They stop before any text is written. A summary's lines are proved, but not their characters.
+- A `Summary` is plain data, so one that you build or edit yourself needn't describe any port.
+- The compiler checks that `port.rewrite` doesn't allocate in this package's own native build, but
+  doesn't check it again in yours.
+
+No rule relies on a check at run time, apart from the validation that `TrustTable.new` does.
 
 ## What's only tested
-- Which problems are reported for a bad table, which failure the marked call gives, and their wording.
-- That `summaries()` lists every port in order, and each summary's label and text.
+- A summary's text, including that no mark appears twice and that a port's name can't forge a line.
+  tests/summary_text.tests reads it back for every mark with every output, every range of marks, and
+  generated summaries.
+- The order of a bad table's problems, and that a row reports each just once. tests/model.tests
+  compares them with a plain model.
+- That the marked call reports the first of the ports that it refuses.
+- The wording of each problem, and of `InvalidTable`, `UnknownPort` and `MappedPort`.
 - That the marked call can be banned, which test/ban.sh tries in a program of its own.
+- That the package offers the marked call under no other name. test/no_way_round.sh checks that, and
+  that a function which honors a port by hand is refused.
