@@ -118,6 +118,10 @@ test heading_for {
   "\u{202e}reversed" => `\u{202e}reversed (trusted)`
 }
 
+test "a name that spells out an escape isn't shown as the name that has the character" {
+  expect heading_for(`home\u{d}`) != heading_for("home\r")
+}
+
 test "the text reads back whatever the port is named" (summary: Summary) {
   text = "{summary}"
   expect text.lines()[0].ends_with(" ({summary.treatment.name})")
