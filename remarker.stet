@@ -6,4 +6,6 @@ must be proved
 must not panic
 must terminate
 
+import error
+
 part marks, translations, ports, validation, trust_tables, honoring, summaries

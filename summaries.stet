@@ -90,18 +90,7 @@ Summary is Shown {
 }
 
 // Any text can name a port, and a line break or a terminal code in it could forge or hide lines.
-fn printable(name: Str) -> Text {
-  var text = ""
-  for char in name.chars {
-    if char.is_unsafe_to_print() {
-      text.add("\\u\{{Int(char).hex(1)}}")
-    } else {
-      text.push_char(char)
-    }
-  }
-
-  text
-}
+fn printable(name: Str) -> Text { error.printable(name, max_bytes: Int.max_value()) }
 
 // Writes marks that are in rising order as in "1-9, 11, 47-63".
 fn as_ranges(marks: [Mark]) -> Text {

@@ -122,6 +122,11 @@ test "a name that spells out an escape isn't shown as the name that has the char
   expect heading_for(`home\u{d}`) != heading_for("home\r")
 }
 
+test "a long name is shown in full" {
+  name = "ge-0/0/1 ".repeat(10_000)
+  expect heading_for(name) == "{name} (trusted)"
+}
+
 test "the text reads back whatever the port is named" (summary: Summary) {
   text = "{summary}"
   expect text.lines()[0].ends_with(" ({summary.treatment.name})")
