@@ -24,3 +24,69 @@ test "a port's name can't hide why the marked call was refused" {
   refusal = "{table.honoring_customer_marks([name]).summaries()[0]}" catch e { "{e}" }
   expect refusal == `port shop\u{1b}[8m is mapped, so its marks can't be honored as sent`
 }
+
+// Returns every kind of text that the package writes about a port with this name.
+fn texts_about(name: Str) -> List<Text> {
+  unstable = mapped_port(name, [Rule { from: 46, to: 34 }])
+  disputed = mapped_port(name, [Rule { from: 46, to: 46 }, Rule { from: 46, to: 0 }])
+  empty = TrustTable.new([])
+  table = TrustTable.new([mapped_port(name, [])])
+
+  var texts = remarker.validate([unstable, disputed]).map(problem => "{problem}")
+  _ = TrustTable.new([unstable, disputed]) catch e { texts.push("{e}") }
+  _ = empty.rewrite(name, 0) catch e { texts.push("{e}") }
+  _ = empty.honoring_customer_marks([name]) catch e { texts.push("{e}") }
+  _ = table.honoring_customer_marks([name]) catch e { texts.push("{e}") }
+  texts + table.summaries().map(summary => "{summary}")
+}
+
+// Stet keeps a file name's invalid byte as the character that's this far above it.
+const invalid_byte_base = 0x10fe00
+
+// Turns each escape back into its character.
+fn unescaped(text: Str) -> Text {
+  var result = ""
+  for at, piece in text.split('\\').list() {
+    if at == 0 {
+      result.add(piece)
+    } else if piece.starts_with(`u{`) or piece.starts_with(`x{`) {
+      (digits, rest) = piece[2..].cut('}')
+      number = digits.parse_digits(16) else panic("'{digits}' isn't a number")
+      code = if piece.starts_with("x") { invalid_byte_base + number } else { number }
+      result.push_char(Char.of(u32(code)) else panic("{code} isn't a character"))
+      result.add(rest else panic("an escape isn't closed"))
+    } else {
+      result.add("\\{piece}")
+    }
+  }
+
+  result
+}
+
+// A name is drawn in pieces, so that it often has a line break or something like an escape.
+type Piece = text(Text) | char(Char) | line_break | backslash | u_brace | x_brace | digits_brace
+
+fn name_of(pieces: [Piece]) -> Text {
+  pieces
+    .map(piece => match piece {
+      :text(text) => text
+      :char(char) => "{char}"
+      :line_break => "\n"
+      :backslash => "\\"
+      :u_brace => `u{`
+      :x_brace => `x{`
+      :digits_brace => `fe}`
+    })
+    .join("")
+}
+
+test "every text is safe to print, and tells the exact name" (pieces: List<Piece>) {
+  name = name_of(pieces)
+  texts = texts_about(name)
+  expect texts.size == 8
+  for at, plain in texts_about("NAME") {
+    expect texts[at].count("\n") == plain.count("\n")
+    for char in texts[at].chars { expect char == '\n' or not char.is_unsafe_to_print() }
+    expect unescaped(texts[at]) == plain.replace("NAME", name)
+  }
+}
