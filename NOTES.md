@@ -21,9 +21,10 @@
 
 ## Other rules
 - Port names are compared exactly, so case and spaces matter. Any text can be a name.
-- A summary's text writes a name's control characters, line breaks and direction marks as escapes,
-  such as `\u{a}`, so that a name can't forge or hide a line. A backslash is escaped only where it
-  would look like the start of an escape. The `port` field has the exact name.
+- The text of a summary, a problem or a failure writes a name's control characters, line breaks and
+  direction marks as escapes, such as `\u{a}`, so that a name can't forge or hide a line. A
+  backslash is escaped only where it would look like the start of an escape. The `port` and `name`
+  fields have the exact name.
 - A table may be empty, and so may a translation's rules.
 - A port that's listed twice is refused even if its rows agree. A rule that's repeated is accepted.
 - Problems are listed in the order of the rows, and by rising mark within a row, after a repeated

@@ -35,6 +35,10 @@ pub type Port {
     if @is_honored { @outputs[mark] == mark } else { @trust.sends(mark, @outputs[mark]) }
   }
 
+// Every text shows a port's name through this. Any text can be a name, and a line break or a
+// terminal code in it could forge or hide lines.
+fn printable(name: Str) -> Text { error.printable(name, max_bytes: Int.max_value()) }
+
 fn port_with(name: Str, trust: Trust) -> Port {
   proved require trust.is_sound()
   claim result.name == name and result.trust == trust and not result.is_honored

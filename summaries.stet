@@ -89,9 +89,6 @@ Summary is Shown {
   }
 }
 
-// Any text can name a port, and a line break or a terminal code in it could forge or hide lines.
-fn printable(name: Str) -> Text { error.printable(name, max_bytes: Int.max_value()) }
-
 // Writes marks that are in rising order as in "1-9, 11, 47-63".
 fn as_ranges(marks: [Mark]) -> Text {
   ranges_of(marks)

@@ -17,10 +17,11 @@ pub data Problem { port: Text, fault: Fault }
 
 Problem is Shown {
   fn text(self) -> Text {
+    name = printable(@port)
     match @fault {
-      :listed_again => "port {@port} is listed more than once"
-      :disputed(mark) => "port {@port} has rules that disagree about mark {mark}"
-      :unstable(mark) => "port {@port} can output mark {mark}, so it has to map {mark} to itself"
+      :listed_again => "port {name} is listed more than once"
+      :disputed(mark) => "port {name} has rules that disagree about mark {mark}"
+      :unstable(mark) => "port {name} can output mark {mark}, so it has to map {mark} to itself"
     }
   }
 }

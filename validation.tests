@@ -30,11 +30,12 @@ test "a refusal says what to mend" {
 }
 
 test "each problem's wording has its own port and mark" (port: Text, mark: Mark) {
-  expect "{Problem { port, fault: :listed_again }}" == "port {port} is listed more than once"
+  name = printable(port)
+  expect "{Problem { port, fault: :listed_again }}" == "port {name} is listed more than once"
   expect "{Problem { port, fault: :disputed(mark) }}"
-    == "port {port} has rules that disagree about mark {mark}"
+    == "port {name} has rules that disagree about mark {mark}"
   expect "{Problem { port, fault: :unstable(mark) }}"
-    == "port {port} can output mark {mark}, so it has to map {mark} to itself"
+    == "port {name} can output mark {mark}, so it has to map {mark} to itself"
 }
 
 test "a long refusal leaves out no problem" {
