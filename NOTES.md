@@ -7,13 +7,18 @@
 - **What does a port without a translation table allow?** An untrusted port allows best effort
   alone. A trusted port allows every mark, and so does an untrusted one that the marked call named.
 - **Should banning the marked call also ban trusted ports?** It doesn't, since uplinks need them and
-  the package can't tell an uplink from a customer. Whoever writes the table can trust any port.
+  the package can't tell an uplink from a customer. Whoever writes the table can trust any port, or
+  give it a translation that maps each mark to itself.
+- **Should some port names be refused?** The spec sets no rule, so any text is accepted. A trusted
+  `home` with a zero-width space in it then looks like an untrusted `home` in the summaries, and a
+  trusted `home (untrusted)` is headed `home (untrusted) (trusted)`. Allowing only visible ASCII,
+  with no spaces, would stop both, but would refuse a name such as `ge-0/0/1 Zürich`.
 
 ## Rules that must always hold
 1. The two congestion-notification bits of a byte are never altered.
 2. A packet from an untrusted port leaves marked best effort, unless the marked call named its port.
 3. Every output mark is one that the port's table allows.
-4. Rewriting an already rewritten byte changes nothing.
+4. Rewriting an already rewritten byte on the same port changes nothing.
 5. The marked call changes only the ports that it names, and an operator can ban it. No other call
    can honor a port.
 6. A table is refused exactly when something is wrong with it.

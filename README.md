@@ -64,7 +64,7 @@ It's an opt-out. To ban it, put this in your program's package.stet:
       nobody may use edge/remarker.TrustTable.honoring_customer_marks
 
 To allow it in one module, write `only src/premium` in place of `nobody`. A ban doesn't stop anyone
-from listing a port as `:trusted`, so review the table too.
+from listing a port as `:trusted`, or mapping each mark to itself, so review the table too.
 
 ## What's proved
 These hold for every byte and every table. proved.stet states the first five.
@@ -79,7 +79,7 @@ These hold for every byte and every table. proved.stet states the first five.
 - The marked call changes only the untrusted ports that it names, and fails exactly when it names an
   unknown port or a mapped one. The failure names such a port, and says truly which kind it is.
 - An honored port holds a private waiver for its own name. The compiler checks that no function but
-  the marked call makes one, which also covers a function that's added to the package later.
+  the marked call makes one.
 - `summaries()` has one summary for each port, in the table's order, with the right name and label.
 - A port's summary has the marks that its `rewrite` gives, and its `allowed_marks()` are just those,
   in rising order.
@@ -89,7 +89,9 @@ These hold for every byte and every table. proved.stet states the first five.
 
 ## Where the proofs stop
 - They take the table as it's written, so they can't tell that a customer was listed as `:trusted`.
-  Nor would the waiver stop a new function that made a port `:trusted`, or a waiver in a constant.
+- They cover the calls that the package has today. A new function could pass them all and still let
+  a customer's marks through, by making a port `:trusted`, keeping a waiver in a constant, or
+  returning a byte that it hadn't passed to `rewrite`. So review each new function for that.
 - They stop before any text is written. A summary's lines are proved, but not their characters.
 - A `Summary` is plain data, so one that you build or edit yourself needn't describe any port.
 - The compiler checks that `port.rewrite` doesn't allocate in this package's own native build, but
@@ -98,9 +100,12 @@ These hold for every byte and every table. proved.stet states the first five.
 No rule relies on a check at run time, apart from the validation that `TrustTable.new` does.
 
 ## What's only tested
-- A summary's text, including that no mark appears twice and that a port's name can't forge a line.
-  tests/summary_text.tests reads it back for every mark with every output, every range of marks, and
-  generated summaries.
+- A summary's text, including that no mark appears twice. tests/summary_text.tests reads it back for
+  every mark with every output, every range of marks, and generated summaries.
+- That a port's name can't add a line or a terminal code to a summary, a problem or a failure.
+  tests/port_names.tests reads generated names back from each. Two names can still look alike, as
+  when one has a zero-width space.
+- That a translation's `otherwise` is best effort unless you set it.
 - The order of a bad table's problems, and that a row reports each just once. tests/model.tests
   compares them with a plain model.
 - That the marked call reports the first of the ports that it refuses.
