@@ -1,31 +1,30 @@
 # Notes
 
 ## Open questions about the spec
-- **May a mapped port be honored?** The spec makes an exception for the marked call in its rule on
-  untrusted ports, but none in "every output mark is one that the port's table allows". So the call
-  refuses a mapped port. To honor that customer, list the port as untrusted, and then name it.
-- **What does a port without a translation table allow?** An untrusted port allows best effort
-  alone. A trusted port allows every mark, and so does an untrusted one that the marked call named.
-- **Should banning the marked call also ban trusted ports?** It doesn't, since uplinks need them and
-  the package can't tell an uplink from a customer. Whoever writes the table can trust any port, or
-  give it a translation that maps each mark to itself.
-- **Should some port names be refused?** The spec sets no rule, so any text is accepted. A trusted
-  `home` with a zero-width space in it then looks like an untrusted `home` in the summaries, and a
-  trusted `home (untrusted)` is headed `home (untrusted) (trusted)`. Allowing only visible ASCII,
-  with no spaces, would stop both, but would refuse a name such as `ge-0/0/1 Zürich`.
+None.
 
 ## Rules that must always hold
 1. The two congestion-notification bits of a byte are never altered.
 2. A packet from an untrusted port leaves marked best effort, unless the marked call named its port.
-3. Every output mark is one that the port's table allows.
+3. Every output mark is one that the port's table allows. An untrusted port allows best effort
+   alone, and a trusted or honored one allows every mark.
 4. Rewriting an already rewritten byte on the same port changes nothing.
 5. The marked call changes only the ports that it names, and an operator can ban it. No other call
    can honor a port.
 6. A table is refused exactly when something is wrong with it.
 7. A summary, and its text, show what the port really does to each of the 64 marks.
+8. Rewriting never damages a packet or a frame. Nothing changes but the six mark bits and the IPv4
+   checksum, which is right afterwards, and a refused one doesn't change at all.
+9. Rules 1 to 4 hold for every packet and frame that's accepted.
+10. A damaged IPv4 header is never made to look sound.
 
 ## Other rules
-- Port names are compared exactly, so case and spaces matter. Any text can be a name.
+- The marked call refuses a mapped port. To honor that customer, list the port as untrusted, and
+  then name it.
+- Banning the marked call doesn't ban trusted ports. Whoever writes the table can trust any port, or
+  give it a translation that maps each mark to itself.
+- Port names are compared exactly, so case and spaces matter. Any text can be a name, even one that
+  looks like another in the summaries.
 - The text of a summary, a problem or a failure writes a name's control characters, line breaks and
   direction marks as escapes, such as `\u{a}`, so that a name can't forge or hide a line. A
   backslash is escaped only where it would look like the start of an escape. The `port` and `name`
@@ -40,3 +39,23 @@
   To end a premium service, call it on the first table again, without that port.
 - If the marked call names several ports that it refuses, its failure is about the first of them.
 - Naming a trusted port, or an honored one, in the marked call changes nothing.
+
+### Packets and frames
+- They're rewritten in place, and the payload isn't copied or read. The new mark is the one that the
+  port gives the traffic-class byte. The caller is told the IP version and both marks.
+- If the mark doesn't change, no byte does. If an IPv4 mark changes, the checksum becomes what
+  computing it afresh gives, options included, so it can be 0000 but never ffff.
+- Only the IP header has to be there, and total and payload lengths aren't checked. A fragment is a
+  packet like any other, and a tunnel's inner header is payload.
+- A frame may have any number of VLAN tags (8100, 88a8 and 9100), in any order. They stay as they
+  are, priority bits included.
+- An ARP frame (0806) is accepted unchanged, whatever follows its type, and has no mark.
+- Refusals are the same on every kind of port, and the first of these that applies is given:
+  1. The port is unknown.
+  2. Cut short: a frame ends before its last type is complete.
+  3. That type isn't IPv4 (0800), IPv6 (86dd) or ARP.
+  4. Cut short: the packet has no bytes.
+  5. The version is neither 4 nor 6, or isn't the one that the frame announced.
+  6. An IPv4 header claims fewer than five words.
+  7. Cut short: the bytes end inside the IP header.
+  8. The IPv4 header's 16-bit words don't have the one's-complement sum ffff.
