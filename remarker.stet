@@ -9,3 +9,4 @@ must terminate
 import error
 
 part marks, translations, ports, validation, trust_tables, honoring, summaries
+part refusals, checksums, packets

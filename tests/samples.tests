@@ -1,0 +1,31 @@
+// An edge and some packets, for the tests of packets and frames to share.
+
+import codec
+import remarker { PortSetting, Rule, Translation, TrustTable }
+
+// A ping with mark 46, which has met congestion.
+pub const ping = "45bb 0054 1c46 4000 4001 316c c000 0201 c633 6407"
+pub const bleached_ping = "4503 0054 1c46 4000 4001 3224 c000 0201 c633 6407"
+
+// An IPv4 header with mark 48 and an option, and three bytes of payload.
+pub const with_option = "46c1 0020 0000 4000 0102 41ff c000 0201 e000 0016 9404 0000 dead be"
+
+// Returns an IPv6 header that begins with these four bytes.
+pub fn ipv6(start: Str) -> Text { "{start} 0000 3b40 {"11".repeat(32)}" }
+
+pub fn bytes_of(hex: Str) -> List<u8> {
+  codec.from_hex(hex.replace(" ", "")) else panic("'{hex}' isn't hex")
+}
+
+// One port of each kind. The studio is honored.
+pub const port_names: List<Text> = ["uplink", "home", "shop", "studio"]
+
+pub fn edge() -> TrustTable {
+  rules: List<Rule> = [Rule { from: 46, to: 34 }, Rule { from: 34, to: 34 }]
+  TrustTable.new([
+    PortSetting { name: "uplink", trust: :trusted },
+    PortSetting { name: "home", trust: :untrusted },
+    PortSetting { name: "shop", trust: :mapped(Translation { rules }) },
+    PortSetting { name: "studio", trust: :untrusted },
+  ]).honoring_customer_marks(["studio"])
+}
