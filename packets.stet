@@ -19,12 +19,17 @@ pub fn TrustTable.rewrite_packet(self, name: Str, edit packet: [u8]) -> Remarkin
 
 // Rewrites a packet in place. Only its header has to be there, and the rest isn't read.
 pub fn Port.rewrite_packet(self, edit packet: [u8]) -> Remarking fails Refusal {
-  first = packet.first() else fail Refusal.cut_short(:before_packet)
-  match first >> 4 {
+  version = version_of(packet)
+  match version {
     4 => @rewrite_ipv4(edit packet)
     6 => @rewrite_ipv6(edit packet)
-    else => fail Refusal.wrong_version(first >> 4)
+    else => fail Refusal.wrong_version(version)
   }
+}
+
+fn version_of(packet: [u8]) -> u8 fails Refusal {
+  first = packet.first() else fail Refusal.cut_short(:before_packet)
+  first >> 4
 }
 
 fn Port.rewrite_ipv4(self, edit packet: [u8]) -> Remarking fails Refusal {

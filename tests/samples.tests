@@ -13,6 +13,8 @@ pub const with_option = "46c1 0020 0000 4000 0102 41ff c000 0201 e000 0016 9404 
 // Returns an IPv6 header that begins with these four bytes.
 pub fn ipv6(start: Str) -> Text { "{start} 0000 3b40 {"11".repeat(32)}" }
 
+pub const addresses = "0200 0000 0001 0200 0000 0002"
+
 pub fn bytes_of(hex: Str) -> List<u8> {
   codec.from_hex(hex.replace(" ", "")) else panic("'{hex}' isn't hex")
 }

@@ -1,0 +1,41 @@
+// Rewrites the mark in an Ethernet frame, behind any VLAN tags.
+
+part of remarker
+
+const addresses_size = 12
+const type_size = 2
+const vlan_tag_size = 4
+
+fn begins_vlan_tag(ether_type: u16) -> Bool { ether_type is 0x8100 | 0x88a8 | 0x9100 }
+
+// Rewrites, in place, a frame from the named port. Returns none for ARP, which has no mark.
+pub fn TrustTable.rewrite_frame(self, name: Str, edit frame: [u8]) -> Remarking?
+    fails UnknownPort | Refusal {
+  port = @port(name) else fail UnknownPort { name }
+  port.rewrite_frame(edit frame)
+}
+
+// Rewrites, in place, a frame without its trailing check sequence. Returns none for ARP, which has
+// no mark.
+pub fn Port.rewrite_frame(self, edit frame: [u8]) -> Remarking? fails Refusal {
+  type_at = find_last_type(frame) else fail Refusal.cut_short(:in_frame_header)
+  ether_type = frame.load_be16(type_at)
+  announced_version = match ether_type {
+    0x0800 => 4
+    0x86dd => 6
+    0x0806 => return none  // ARP
+    else => fail Refusal.unsupported_type(ether_type)
+  }
+
+  edit packet = frame[type_at + type_size..]
+  version = version_of(packet)
+  if version != announced_version { fail Refusal.wrong_version(version) }
+  @rewrite_packet(edit packet)
+}
+
+// Returns the position of the type that follows the tags, or none if that isn't all there.
+fn find_last_type(frame: [u8]) -> Size? {
+  var at = addresses_size
+  while begins_vlan_tag(try frame.be16(at)) { at += vlan_tag_size }
+  at
+}

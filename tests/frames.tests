@@ -1,0 +1,66 @@
+import remarker { Refusal, Remarking, UnknownPort }
+import ./samples { addresses, bleached_ping, bytes_of, edge, ipv6, ping, port_names }
+
+fn frame_of(rest: Str) -> List<u8> { bytes_of("{addresses} {rest}") }
+
+// Rewrites the frame by the port's name, and then another copy on the port itself.
+fn expect_rewrite(name: Str, before: Str, after: Str, told: Remarking?) {
+  table = edge()
+  port = table.port(name) else panic("{name} isn't a port")
+  var by_name = frame_of(before), on_port = frame_of(before)
+  expect table.rewrite_frame(name, edit by_name) == told
+  expect port.rewrite_frame(edit on_port) == told
+  expect by_name == frame_of(after) and on_port == frame_of(after)
+}
+
+test "the packet behind any VLAN tags is rewritten, and the tags keep their priority" {
+  tags = each("", "88a8 a064 8100 e00a", "9100 0800", "8100 8100".repeat(1000))
+  told = Remarking { version: :ipv4, arrived: 46, leaves: 0 }
+  expect_rewrite("home", "{tags} 0800 {ping}", "{tags} 0800 {bleached_ping}", told)
+}
+
+test "an IPv6 frame is rewritten" {
+  told = Remarking { version: :ipv6, arrived: 46, leaves: 34 }
+  expect_rewrite("shop", "86dd {ipv6("6bb1 2345")}", "86dd {ipv6("68b1 2345")}", told)
+}
+
+test "an ARP frame has no mark, and is accepted whatever follows" {
+  arp = each("8100 000a 0806 0001", "0806", "0806 {ping}")
+  expect_rewrite(each(port_names), arp, arp, none)
+}
+
+fn bad_frames() -> List<(List<u8>, Refusal)> {
+  [
+    ([], :cut_short(:in_frame_header)),
+    (frame_of("08"), :cut_short(:in_frame_header)),
+    (frame_of("8100 000a"), :cut_short(:in_frame_header)),
+    (frame_of("8847 0001 0140 {ping}"), :unsupported_type(0x8847)),
+    (frame_of("8100 000a 8864"), :unsupported_type(0x8864)),
+    (frame_of("0800"), :cut_short(:before_packet)),
+    (frame_of("0800 {ipv6("6bb1 2345")}"), :wrong_version(6)),
+    (frame_of("86dd 44"), :wrong_version(4)),
+    (frame_of("0800 44"), :bad_header_length),
+    (frame_of("0800 45"), :cut_short(:in_ip_header)),
+    (frame_of("0800 {ping.replace("316c", "316d")}"), :bad_checksum),
+  ]
+}
+
+test "a bad frame is refused on every kind of port, and doesn't change" {
+  table = edge()
+  name = each(port_names)
+  port = table.port(name) else panic("{name} isn't a port")
+  for (sent, refusal) in bad_frames() {
+    var frame = copy sent
+    expect table.rewrite_frame(name, edit frame) fails Refusal(by_name) and by_name == refusal
+    expect port.rewrite_frame(edit frame) fails Refusal(on_port) and on_port == refusal
+    expect frame == sent
+  }
+}
+
+test "an unknown port is reported before anything about the frame" {
+  for sent in bad_frames().map(bad => bad.0) + [frame_of("0806"), frame_of("0800 {ping}")] {
+    var frame = copy sent
+    expect edge().rewrite_frame("nowhere", edit frame) fails UnknownPort { name: "nowhere" }
+    expect frame == sent
+  }
+}
