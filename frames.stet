@@ -11,6 +11,17 @@ fn begins_vlan_tag(ether_type: u16) -> Bool { ether_type is 0x8100 | 0x88a8 | 0x
 // Rewrites, in place, a frame from the named port. Returns none for ARP, which has no mark.
 pub fn TrustTable.rewrite_frame(self, name: Str, edit frame: [u8]) -> Remarking?
     fails UnknownPort | Refusal {
+  claim if @port(name) is some(found) {
+    fails == (frame_refusal(old frame) is not none)
+      and if succeeds { found.remarked_frame(old frame, frame, result) }
+  } else {
+    fails UnknownPort { .. }
+  }
+
+  claim if fails UnknownPort { name: missing } { missing == name and @port(name) is none }
+  claim if fails Refusal(refusal) { frame_refusal(old frame) == refusal }
+  claim if fails { frame == old frame }
+
   port = @port(name) else fail UnknownPort { name }
   port.rewrite_frame(edit frame)
 }
@@ -18,6 +29,11 @@ pub fn TrustTable.rewrite_frame(self, name: Str, edit frame: [u8]) -> Remarking?
 // Rewrites, in place, a frame without its trailing check sequence. Returns none for ARP, which has
 // no mark.
 pub fn Port.rewrite_frame(self, edit frame: [u8]) -> Remarking? fails Refusal {
+  claim fails == (frame_refusal(old frame) is not none)
+  claim if fails Refusal(refusal) { frame_refusal(old frame) == refusal }
+  claim if succeeds { @remarked_frame(old frame, frame, result) } else { frame == old frame }
+  claim never allocates
+
   type_at = find_last_type(frame) else fail Refusal.cut_short(:in_frame_header)
   ether_type = frame.load_be16(type_at)
   announced_version = match ether_type {
@@ -30,12 +46,25 @@ pub fn Port.rewrite_frame(self, edit frame: [u8]) -> Remarking? fails Refusal {
   edit packet = frame[type_at + type_size..]
   version = version_of(packet)
   if version != announced_version { fail Refusal.wrong_version(version) }
-  @rewrite_packet(edit packet)
+  remarking = @rewrite_packet(edit packet)
+  proof packet_stays_put(old frame, frame, addresses_size)
+  remarking
 }
 
 // Returns the position of the type that follows the tags, or none if that isn't all there.
 fn find_last_type(frame: [u8]) -> Size? {
+  claim if result is some(type_at) {
+    type_at + 2 == packet_start(frame) <= frame.size
+  } else {
+    packet_start(frame) > frame.size
+  }
+
   var at = addresses_size
-  while begins_vlan_tag(try frame.be16(at)) { at += vlan_tag_size }
+  while begins_vlan_tag(try frame.be16(at)) {
+    invariant end_of_types(frame, at) == packet_start(frame)
+
+    at += vlan_tag_size
+  }
+
   at
 }
