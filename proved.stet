@@ -1,7 +1,7 @@
 // The package's promises, proved of the calls that a user makes. They're worded apart from the
 // code's own definitions, so a byte's mark is `byte / 4` here, and its congestion bits `byte % 4`.
 
-import ./remarker { PortSetting, Summary, Trust, TrustTable }
+import ./remarker { PortSetting, Remarking, Summary, Trust, TrustTable }
 
 pub proof fn congestion_bits_are_never_altered(table: TrustTable, name: Text, byte: u8) {
   require table.port(name) is not none
@@ -99,4 +99,126 @@ spec fn allows(trust: Trust, outgoing: Int) -> Bool {
     :mapped(translation) => outgoing == translation.otherwise
       or any rule in translation.rules { rule.to == outgoing }
   }
+}
+
+// Follows a whole packet from the rows that an engineer wrote to the bytes that leave.
+pub fn send_packet(settings: [PortSetting], premium: [Text], row: PortSetting, edit packet: [u8]) {
+  require settings.has(row)
+
+  claim succeeds
+    == (remarker.is_valid(settings)
+      and can_honor(settings, premium)
+      and remarker.packet_refusal(old packet) is none)
+  claim if succeeds {
+    leaves_safely(row, premium, old packet, packet)
+  } else {
+    packet == old packet
+  }
+
+  table = TrustTable.new(settings).honoring_customer_marks(premium)
+  _told = table.rewrite_packet(row.name, edit packet)
+  proof remarking_is_safe(table, row, premium, old packet, packet, _told)
+}
+
+// The same for a frame. Only ARP gets through without having its packet rewritten.
+pub fn send_frame(settings: [PortSetting], premium: [Text], row: PortSetting, edit frame: [u8]) {
+  require settings.has(row)
+  spec start = remarker.packet_start(old frame)
+
+  claim succeeds
+    == (remarker.is_valid(settings)
+      and can_honor(settings, premium)
+      and remarker.frame_refusal(old frame) is none)
+  claim if fails or remarker.last_type_in(old frame) == 0x0806 {
+    frame == old frame
+  } else {
+    frame[..start] == (old frame)[..start]
+      and leaves_safely(row, premium, (old frame)[start..], frame[start..])
+  }
+
+  table = TrustTable.new(settings).honoring_customer_marks(premium)
+  if table.rewrite_frame(row.name, edit frame) is some(_told) {
+    proof remarking_is_safe(table, row, premium, (old frame)[start..], frame[start..], _told)
+  }
+}
+
+// The congestion bits are kept, the mark is the one that the row calls for, and nothing is damaged.
+spec fn leaves_safely(row: PortSetting, premium: [Text], before: [u8], after: [u8]) -> Bool {
+  if before.size < 20 or after.size != before.size { return false }
+  is_ipv4 = before[0] / 16 == 4
+  header_size = 4 * (before[0] % 16)
+  (incoming, others_before) = mark_and_other_bits(before, is_ipv4)
+  (outgoing, others_after) = mark_and_other_bits(after, is_ipv4)
+
+  others_after == others_before
+    and (every at in 2..before.size { after[at] == before[at] or (is_ipv4 and 10 <= at <= 11) })
+    and (if is_ipv4 {
+      header_size <= after.size and remarker.sums_to_ffff(after[..header_size])
+    })
+    and if row.trust is :untrusted and premium.has(row.name) {
+      outgoing == incoming
+    } else {
+      obeys(row.trust, incoming, outgoing) and allows(row.trust, outgoing)
+    }
+}
+
+// Splits the first two bytes. Their other ten bits include the version and the congestion bits.
+spec fn mark_and_other_bits(packet: [u8], is_ipv4: Bool) -> (Int, Int) {
+  word = remarker.word_at(packet, 0)
+  if is_ipv4 {
+    (word / 4 % 64, word / 256 * 4 + word % 4)
+  } else {
+    (word / 64 % 64, word / 4096 * 64 + word % 64)
+  }
+}
+
+proof fn remarking_is_safe(
+  table: TrustTable,
+  row: PortSetting,
+  premium: [Text],
+  before: [u8],
+  after: [u8],
+  told: Remarking,
+) {
+  require remarker.packet_refusal(before) is none
+  require table.port(row.name) is some(port)
+    and port.trust == row.trust
+    and port.is_honored == (row.trust is :untrusted and premium.has(row.name))
+    and port.remarked(before, after, told)
+
+  claim leaves_safely(row, premium, before, after)
+
+  is_ipv4 = before[0] / 16 == 4
+  prove mark_and_other_bits(before, is_ipv4).0 == told.arrived
+  prove mark_and_other_bits(after, is_ipv4).0 == told.leaves
+}
+
+// Whatever the call does, a later hop can still tell that an IPv4 header is damaged.
+pub fn damage_is_never_hidden(table: TrustTable, name: Text, edit packet: [u8], words: Int) {
+  require 1 <= words <= 15, 4 * words <= packet.size, packet[0] == 0x40 + words
+
+  claim packet[0] == (old packet)[0]
+  claim remarker.sums_to_ffff(packet[..4 * words])
+    == remarker.sums_to_ffff((old packet)[..4 * words])
+
+  _ = table.rewrite_packet(name, edit packet)
+}
+
+// Returns whether a packet that was accepted is accepted again, and left as it is.
+pub fn a_second_rewrite_keeps_a_packet(table: TrustTable, name: Text, edit packet: [u8]) -> Bool {
+  claim result
+
+  _ = table.rewrite_packet(name, edit packet) catch _ { return true }
+  once = copy packet
+  told = table.rewrite_packet(name, edit packet) catch _ { return false }
+  packet == once and told.leaves == told.arrived
+}
+
+pub fn a_second_rewrite_keeps_a_frame(table: TrustTable, name: Text, edit frame: [u8]) -> Bool {
+  claim result
+
+  _ = table.rewrite_frame(name, edit frame) catch _ { return true }
+  once = copy frame
+  told = table.rewrite_frame(name, edit frame) catch _ { return false }
+  frame == once and told?.leaves == told?.arrived
 }
