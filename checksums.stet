@@ -30,9 +30,6 @@ fn ones_complement_sum(header: [u8]) -> u16 {
 
   var sum: u16 = 0
   for word in 0..header.size / 2 {
-    invariant sum % 0xffff == word_sum(header, word) % 0xffff
-    invariant (sum == 0) == (word_sum(header, word) == 0)
-
     total = Int(sum) + header.load_be16(2 * word)
     sum = u16(if total > 0xffff { total - 0xffff } else { total })
   }

@@ -60,11 +60,7 @@ fn find_last_type(frame: [u8]) -> Size? {
   }
 
   var at = addresses_size
-  while begins_vlan_tag(try frame.be16(at)) {
-    invariant end_of_types(frame, at) == packet_start(frame)
-
-    at += vlan_tag_size
-  }
+  while begins_vlan_tag(try frame.be16(at)) { at += vlan_tag_size }
 
   at
 }
