@@ -1,7 +1,7 @@
 # remarker
 
 A Stet package that rewrites DSCP marks at a network edge, from a table that says how far each port
-is trusted.
+is trusted. It takes an Ethernet frame, an IP packet or a single traffic-class byte.
 
 | A port that's | Has its marks |
 |-|-|
@@ -38,6 +38,46 @@ The shop's summary reads:
 
 demo/main.stet is a longer example. Build it with `stet build demo/main.stet -o tmp/demo`.
 
+## Frames and packets
+```stet
+import edge/remarker { TrustTable }
+
+// Rewrites a frame in place, and returns whether to forward it.
+fn admit(table: TrustTable, port: Str, edit frame: [u8]) -> Bool {
+  remarking = table.rewrite_frame(port, edit frame) catch refusal {
+    Log.line("dropped a frame: {refusal}")
+    return false
+  }
+
+  // It's none for an ARP frame, which has no mark.
+  if remarking is some(marks) { Log.line("mark {marks.arrived} left as {marks.leaves}") }
+  true
+}
+```
+On `home`, that bleaches this tagged frame's mark from 46 to 0, and mends its IPv4 checksum:
+
+    0200 0000 0001 0200 0000 0002 8100 e00a 0800 45bb 0054 1c46 4000 4001 316c c000 0201 c633 6407
+    0200 0000 0001 0200 0000 0002 8100 e00a 0800 4503 0054 1c46 4000 4001 3224 c000 0201 c633 6407
+
+Pass a frame without its trailing check sequence, or give `rewrite_packet` the bytes from the IP
+header on. Only the headers have to be there, and the payload isn't copied or read.
+
+**Drop a frame or a packet that's refused.** It's left as it arrived, so it may still carry a
+customer's mark. The call fails with `UnknownPort`, or else with the first `Refusal` that applies:
+
+| `Refusal` | Why |
+|-|-|
+| `:cut_short(:in_frame_header)` | The frame ends before its last type is complete. |
+| `:unsupported_type(type)` | The type after any VLAN tags (8100, 88a8, 9100) isn't IPv4, IPv6 or ARP. MPLS or PPPoE could hide a marked packet. |
+| `:cut_short(:before_packet)` | The packet has no bytes. |
+| `:wrong_version(found)` | The IP version is neither 4 nor 6, or isn't the one that the frame announced. |
+| `:bad_header_length` | An IPv4 header claims fewer than five words. |
+| `:cut_short(:in_ip_header)` | The bytes end inside the IP header. |
+| `:bad_checksum` | The IPv4 header's checksum is wrong. |
+
+**VLAN priority bits and a tunnel's inner headers aren't rewritten.** If your network acts on
+either, a customer can still choose them.
+
 ## Calls
 | Call | What it does |
 |-|-|
@@ -45,11 +85,13 @@ demo/main.stet is a longer example. Build it with `stet build demo/main.stet -o 
 | `TrustTable.new(settings)` | Builds a table, or fails with `InvalidTable`, which holds those problems. |
 | `table.rewrite(name, byte)` | Rewrites a traffic-class byte, or fails with `UnknownPort`. |
 | `table.port(name)`, `port.rewrite(byte)` | Finds a port once, for a packet loop. Each rewrite is then one array lookup. |
+| `table.rewrite_packet(name, edit bytes)`, `port.rewrite_packet(edit bytes)` | Rewrites an IPv4 or IPv6 packet in place. Returns a `Remarking`, with the `version` (`:ipv4` or `:ipv6`), the mark that `arrived` and the one that `leaves`. |
+| `table.rewrite_frame(name, edit bytes)`, `port.rewrite_frame(edit bytes)` | The same for an Ethernet frame. Returns none for ARP, which is accepted unchanged. |
 | `table.summaries()`, `port.summary()` | Gives the output for each of the 64 marks, as an array and as text. A summary's `allowed_marks()` are those that can leave the port. |
 | `mark_of(byte)`, `congestion_of(byte)`, `with_mark(byte, mark)` | Take a byte apart, and put it together. |
 
-A `Mark` is 0 to 63, and `Mark.of(n)` checks a number from outside. The package sees only the one
-byte, so if you change it in an IPv4 header, update the header's checksum.
+A `Mark` is 0 to 63, and `Mark.of(n)` checks a number from outside. `rewrite` sees only the one
+byte, so use `rewrite_packet` for a byte in an IPv4 header, whose checksum has to change with it.
 
 ## Honoring a customer's marks
 ```stet
@@ -87,6 +129,18 @@ These hold for every byte and every table. proved.stet states the first five.
   Joining marks into ranges neither adds nor drops one.
 - Every call ends without a panic, given enough memory.
 
+These hold for every packet and frame, on every port. packet_rules.stet and frame_rules.stet define
+their terms, and proved.stet follows a packet and a frame from a table's rows to what leaves.
+- Nothing changes but the six mark bits and the IPv4 checksum, which is right afterwards. A checksum
+  that's renewed is never ffff. If the mark doesn't change, no byte does.
+- An accepted packet's traffic class becomes what its port's `rewrite` gives. So its congestion bits
+  are kept, an untrusted mark is bleached unless it's honored, and only an allowed mark leaves.
+- What was accepted is accepted again on the same port, and that second rewrite changes nothing.
+- The caller is told the true version and marks. An ARP frame, and no other, is accepted with no
+  mark, and it doesn't change.
+- A call is refused exactly when its port is unknown or a `Refusal` above applies, and it gives the
+  first that does. Then no byte changes, so a damaged header is never made to look sound.
+
 ## Where the proofs stop
 - They take the table as it's written, so they can't tell that a customer was listed as `:trusted`.
 - They cover the calls that the package has today. A new function could pass them all and still let
@@ -94,10 +148,12 @@ These hold for every byte and every table. proved.stet states the first five.
   returning a byte that it hadn't passed to `rewrite`. So review each new function for that.
 - They stop before any text is written. A summary's lines are proved, but not their characters.
 - A `Summary` is plain data, so one that you build or edit yourself needn't describe any port.
-- The compiler checks that `port.rewrite` doesn't allocate in this package's own native build, but
-  doesn't check it again in yours.
+- The compiler checks that `port.rewrite`, `port.rewrite_packet` and `port.rewrite_frame` don't
+  allocate in this package's own native build, but doesn't check it again in yours.
+- They show that a payload isn't changed, but not that it isn't read. No test shows that either.
+- They can't make you drop what's refused.
 
-No rule relies on a check at run time, apart from the validation that `TrustTable.new` does.
+No rule relies on a check at run time, apart from the validation of tables and of headers.
 
 ## What's only tested
 - A summary's text, including that no mark appears twice. tests/summary_text.tests reads it back for
@@ -109,7 +165,9 @@ No rule relies on a check at run time, apart from the validation that `TrustTabl
 - The order of a bad table's problems, and that a row reports each just once. tests/model.tests
   compares them with a plain model.
 - That the marked call reports the first of the ports that it refuses.
-- The wording of each problem, and of `InvalidTable`, `UnknownPort` and `MappedPort`.
+- The wording of each problem, and of `InvalidTable`, `UnknownPort`, `MappedPort` and `Refusal`.
+- That a renewed checksum is the very one that RFC 791's steps give. tests/packet_model.tests
+  compares packets and frames with a model that takes those steps.
 - That the marked call can be banned, which test/ban.sh tries in a program of its own.
 - That the package offers the marked call under no other name. test/no_way_round.sh checks that, and
   that a function which honors a port by hand is refused.
