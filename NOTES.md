@@ -1,7 +1,14 @@
 # Notes
 
 ## Open questions about the spec
-None.
+- **Should listing IPv4 (0800) or IPv6 (86dd) as a type to pass be an error?** Any two-byte number
+  may be listed, and a listed type is to be accepted unchanged. For these two, that would let a
+  customer's marks through without the marked call, and damaged headers too, against rules 2, 3, 5,
+  8 and 9. The rules win. The call takes the list and its other types are passed, but an IP frame is
+  still checked and rewritten. That's so on a trusted port too, since the list is the same for all.
+- **Should MPLS (8847, 8848) or PPPoE (8864) be kept off the list?** Either can carry a marked IP
+  packet. They're passed if they're listed, and what they carry counts as payload, as a tunnel's
+  inner header does. The package can't know every type that wraps a packet. README.md warns of it.
 
 ## Rules that must always hold
 1. The two congestion-notification bits of a byte are never altered.
@@ -17,6 +24,8 @@ None.
    checksum, which is right afterwards, and a refused one doesn't change at all.
 9. Rules 1 to 4 hold for every packet and frame that's accepted.
 10. A damaged IPv4 header is never made to look sound.
+11. A frame that's accepted with no mark doesn't change at all.
+12. A frame whose type isn't listed gets the answer that it would with no types listed.
 
 ## Other rules
 - The marked call refuses a mapped port. To honor that customer, list the port as untrusted, and
@@ -49,11 +58,17 @@ None.
   packet like any other, and a tunnel's inner header is payload.
 - A frame may have any number of VLAN tags (8100, 88a8 and 9100), in any order. They stay as they
   are, priority bits included.
-- An ARP frame (0806) is accepted unchanged, whatever follows its type, and has no mark.
+- A frame whose last type is ARP (0806), or is listed, is accepted unchanged, whatever follows that
+  type, and has no mark. Listing IPv4, IPv6 or a VLAN tag's type has no effect.
+- A new table has no types listed. The list applies to every port, and its order and repeats don't
+  matter. Listing leaves the table that it's given as it was, and a second call adds to the first.
+  So a port has the list of the table that it was found in.
+- The list lasts through the marked call, and honored ports stay honored when types are listed.
+  Summaries don't show the list.
 - Refusals are the same on every kind of port, and the first of these that applies is given:
   1. The port is unknown.
   2. Cut short: a frame ends before its last type is complete.
-  3. That type isn't IPv4 (0800), IPv6 (86dd) or ARP.
+  3. That type isn't IPv4 (0800), IPv6 (86dd) or ARP, and isn't listed.
   4. Cut short: the packet has no bytes.
   5. The version is neither 4 nor 6, or isn't the one that the frame announced.
   6. An IPv4 header claims fewer than five words.
