@@ -18,7 +18,23 @@ pub spec fn last_type_in(frame: [u8]) -> Int { word_at(frame, packet_start(frame
 
 pub spec fn packet_in(frame: [u8]) -> [u8] { frame[min(packet_start(frame), frame.size)..] }
 
+// Whether `passing_frame_types` was given this type.
+pub spec fn Port.lists(self, ether_type: Int) -> Bool {
+  0 <= ether_type <= 0xffff and @listed_types.has(u16(ether_type))
+}
+
+// Whether a frame of this type is accepted with no mark.
+pub spec fn Port.passes(self, ether_type: Int) -> Bool {
+  ether_type == 0x0806 or (@lists(ether_type) and ether_type != 0x0800 and ether_type != 0x86dd)
+}
+
 // The first refusal that applies, if any does.
+pub spec fn Port.frame_refusal(self, frame: [u8]) -> Refusal? {
+  is_passed = packet_start(frame) <= frame.size and @passes(last_type_in(frame))
+  if is_passed { none } else { frame_refusal(frame) }
+}
+
+// The same, when no types are listed.
 pub spec fn frame_refusal(frame: [u8]) -> Refusal? {
   ether_type = last_type_in(frame)
   packet = packet_in(frame)
@@ -32,11 +48,11 @@ pub spec fn frame_refusal(frame: [u8]) -> Refusal? {
   packet_refusal(packet)
 }
 
-// The port left an ARP frame alone, or else rewrote the frame's packet and nothing ahead of it.
+// The port left alone a frame that it passes, or else rewrote the packet and nothing ahead of it.
 pub spec fn Port.remarked_frame(self, before: [u8], after: [u8], told: Remarking?) -> Bool {
   start = packet_start(before)
-  (told is none) == (last_type_in(before) == 0x0806)
-    and frame_refusal(after) is none
+  (told is none) == @passes(last_type_in(before))
+    and @frame_refusal(after) is none
     and if told is some(remarking) {
       start <= before.size == after.size
         and after[..start] == before[..start]

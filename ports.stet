@@ -26,6 +26,9 @@ pub type Port {
   // The outgoing mark for each incoming one, so that a rewrite is one lookup on any port.
   outputs: [Mark; mark_count],
   waiver: Waiver? = none,
+  // The frame types given to `passing_frame_types`. Each port has a copy, because a table that
+  // shared one Frozen set couldn't be a user's constant.
+  listed_types: Set<u16> = Set(),
 }
   claim @trust.is_sound()
   claim if @is_honored { @trust is :untrusted }

@@ -7,7 +7,8 @@ pub type Cut = in_frame_header | before_packet | in_ip_header
 
 pub type Refusal =
   | cut_short(Cut)
-  // The frame's last type. MPLS or PPPoE could hide a marked packet, so no other type is passed.
+  // The frame's last type. MPLS or PPPoE could hide a marked packet, so a type that the package
+  // doesn't know is passed only if it's listed.
   | unsupported_type(u16)
   // The version that was found.
   | wrong_version(u8)

@@ -1,32 +1,21 @@
 import remarker { Refusal, Remarking, UnknownPort }
-import ./samples { addresses, bleached_ping, bytes_of, edge, ipv6, ping, port_names }
-
-fn frame_of(rest: Str) -> List<u8> { bytes_of("{addresses} {rest}") }
-
-// Rewrites the frame by the port's name, and then another copy on the port itself.
-fn expect_rewrite(name: Str, before: Str, after: Str, told: Remarking?) {
-  table = edge()
-  port = table.port(name) else panic("{name} isn't a port")
-  var by_name = frame_of(before), on_port = frame_of(before)
-  expect table.rewrite_frame(name, edit by_name) == told
-  expect port.rewrite_frame(edit on_port) == told
-  expect by_name == frame_of(after) and on_port == frame_of(after)
-}
+import ./samples { bleached_ping, edge, expect_refusal, expect_rewrite, frame_of }
+import ./samples { ipv6, ping, port_names }
 
 test "the packet behind any VLAN tags is rewritten, and the tags keep their priority" {
   tags = each("", "88a8 a064 8100 e00a", "9100 0800", "8100 8100".repeat(1000))
   told = Remarking { version: :ipv4, arrived: 46, leaves: 0 }
-  expect_rewrite("home", "{tags} 0800 {ping}", "{tags} 0800 {bleached_ping}", told)
+  expect_rewrite(edge(), "home", "{tags} 0800 {ping}", "{tags} 0800 {bleached_ping}", told)
 }
 
 test "an IPv6 frame is rewritten" {
   told = Remarking { version: :ipv6, arrived: 46, leaves: 34 }
-  expect_rewrite("shop", "86dd {ipv6("6bb1 2345")}", "86dd {ipv6("68b1 2345")}", told)
+  expect_rewrite(edge(), "shop", "86dd {ipv6("6bb1 2345")}", "86dd {ipv6("68b1 2345")}", told)
 }
 
 test "an ARP frame has no mark, and is accepted whatever follows" {
   arp = each("8100 000a 0806 0001", "0806", "0806 {ping}")
-  expect_rewrite(each(port_names), arp, arp, none)
+  expect_rewrite(edge(), each(port_names), arp, arp, none)
 }
 
 fn bad_frames() -> List<(List<u8>, Refusal)> {
@@ -48,13 +37,7 @@ fn bad_frames() -> List<(List<u8>, Refusal)> {
 test "a bad frame is refused on every kind of port, and doesn't change" {
   table = edge()
   name = each(port_names)
-  port = table.port(name) else panic("{name} isn't a port")
-  for (sent, refusal) in bad_frames() {
-    var frame = copy sent
-    expect table.rewrite_frame(name, edit frame) fails Refusal(by_name) and by_name == refusal
-    expect port.rewrite_frame(edit frame) fails Refusal(on_port) and on_port == refusal
-    expect frame == sent
-  }
+  for (sent, refusal) in bad_frames() { expect_refusal(table, name, sent, refusal) }
 }
 
 test "an unknown port is reported before anything about the frame" {

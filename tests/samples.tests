@@ -1,7 +1,7 @@
-// An edge and some packets, for the tests of packets and frames to share.
+// An edge, some packets and two checks, for the tests of packets and frames to share.
 
 import codec
-import remarker { PortSetting, Rule, Translation, TrustTable }
+import remarker { PortSetting, Refusal, Remarking, Rule, Translation, TrustTable }
 
 // A ping with mark 46, which has met congestion.
 pub const ping = "45bb 0054 1c46 4000 4001 316c c000 0201 c633 6407"
@@ -30,4 +30,24 @@ pub fn edge() -> TrustTable {
     PortSetting { name: "shop", trust: :mapped(Translation { rules }) },
     PortSetting { name: "studio", trust: :untrusted },
   ]).honoring_customer_marks(["studio"])
+}
+
+pub fn frame_of(rest: Str) -> List<u8> { bytes_of("{addresses} {rest}") }
+
+// Rewrites the frame by the port's name, and then another copy on the port itself.
+pub fn expect_rewrite(table: TrustTable, name: Str, before: Str, after: Str, told: Remarking?) {
+  port = table.port(name) else panic("{name} isn't a port")
+  var by_name = frame_of(before), on_port = frame_of(before)
+  expect table.rewrite_frame(name, edit by_name) == told
+  expect port.rewrite_frame(edit on_port) == told
+  expect by_name == frame_of(after) and on_port == frame_of(after)
+}
+
+// The frame is refused both ways, and doesn't change.
+pub fn expect_refusal(table: TrustTable, name: Str, sent: [u8], refusal: Refusal) {
+  port = table.port(name) else panic("{name} isn't a port")
+  var frame = copy sent
+  expect table.rewrite_frame(name, edit frame) fails Refusal(by_name) and by_name == refusal
+  expect port.rewrite_frame(edit frame) fails Refusal(on_port) and on_port == refusal
+  expect frame == sent
 }

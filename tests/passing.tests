@@ -1,0 +1,104 @@
+import remarker { PortSetting, Refusal, Remarking, Rule, Translation, TrustTable, UnknownPort }
+import ./samples { bleached_ping, expect_refusal, expect_rewrite, frame_of, ipv6, ping }
+
+const names: List<Text> = ["uplink", "home", "shop"]
+
+fn strict() -> TrustTable {
+  rules: List<Rule> = [Rule { from: 46, to: 34 }, Rule { from: 34, to: 34 }]
+  TrustTable.new([
+    PortSetting { name: "uplink", trust: :trusted },
+    PortSetting { name: "home", trust: :untrusted },
+    PortSetting { name: "shop", trust: :mapped(Translation { rules }) },
+  ])
+}
+
+// Passes LACP and LLDP.
+fn bundled() -> TrustTable { strict().passing_frame_types([0x8809, 0x88cc]) }
+
+fn expect_passed(table: TrustTable, name: Str, rest: Str) {
+  expect_rewrite(table, name, rest, rest, none)
+}
+
+test "a listed type is accepted unchanged on every port, whatever follows" {
+  expect_passed(bundled(), each(names), each("8809 0101", "88cc", "88cc {ping}"))
+}
+
+test "a listed type is found behind VLAN tags, and ARP needn't be listed" {
+  expect_passed(bundled(), "home", each("88a8 a064 8100 e00a 88cc 0207", "0806 0001"))
+}
+
+test "a type that isn't listed is still refused" {
+  expect_refusal(bundled(), "home", frame_of("888e 0101 0000"), :unsupported_type(0x888e))
+}
+
+test "a frame is cut short if its last type isn't all there, even if a tag holds a listed one" {
+  frame = frame_of(each("88", "8100 8809"))
+  expect_refusal(bundled(), "home", frame, :cut_short(:in_frame_header))
+}
+
+test "an unknown port is refused, even for a listed type" {
+  var frame = frame_of("8809 0101")
+  expect bundled().rewrite_frame("nowhere", edit frame) fails UnknownPort { name: "nowhere" }
+  expect frame == frame_of("8809 0101")
+}
+
+test "a listed type inside a tag doesn't keep the packet behind it from being bleached" {
+  told = Remarking { version: :ipv4, arrived: 46, leaves: 0 }
+  expect_rewrite(bundled(), "home", "8100 88cc 0800 {ping}", "8100 88cc 0800 {bleached_ping}", told)
+}
+
+test "the first table is left as it was, and an empty list adds nothing" {
+  first = strict()
+  home = first.port("home") else panic("home is a port")
+  second = first.passing_frame_types([0x8809, 0x88cc])
+  expect_passed(second, "home", "8809 0101")
+
+  var lacp = frame_of("8809 0101")
+  expect_refusal(first, "home", lacp, :unsupported_type(0x8809))
+  expect_refusal(first.passing_frame_types([]), "home", lacp, :unsupported_type(0x8809))
+  expect home.rewrite_frame(edit lacp) fails Refusal.unsupported_type(0x8809)
+}
+
+test "a second call adds to the first" {
+  table = bundled().passing_frame_types([0x888e, 0x888e, 0x0806])
+  expect_passed(table, "home", each("888e 0101 0000", "8809 0101", "0806 0001"))
+}
+
+test "order and repeats don't matter" {
+  expect strict().passing_frame_types([0x88cc, 0x8809, 0x88cc]) == bundled()
+}
+
+test "listing and honoring keep each other, in either order" {
+  honored = strict().honoring_customer_marks(["home"])
+  table =
+    each(bundled().honoring_customer_marks(["home"]), honored.passing_frame_types([0x8809, 0x88cc]))
+  expect_passed(table, "home", "8809 0101")
+  told = Remarking { version: :ipv4, arrived: 46, leaves: 46 }
+  expect_rewrite(table, "home", "0800 {ping}", "0800 {ping}", told)
+  expect table.summaries() == honored.summaries()
+}
+
+test "listing IP or a VLAN tag lets no customer's mark through, and the rest of the list counts" {
+  table = strict().passing_frame_types([0x0800, 0x86dd, 0x8100, 0x88a8, 0x9100, 0x8809])
+  tags = each("", "8100 e00a", "88a8 a064", "9100 0001")
+  bleached = Remarking { version: :ipv4, arrived: 46, leaves: 0 }
+  expect_rewrite(table, "home", "{tags} 0800 {ping}", "{tags} 0800 {bleached_ping}", bleached)
+  mapped = Remarking { version: :ipv6, arrived: 46, leaves: 34 }
+  expect_rewrite(
+    table,
+    "shop",
+    "{tags} 86dd {ipv6("6bb1 2345")}",
+    "{tags} 86dd {ipv6("68b1 2345")}",
+    mapped,
+  )
+  expect_passed(table, "home", "{tags} 8809 0101")
+}
+
+test "listing IPv4 lets no damaged header through" {
+  damaged = frame_of("0800 {ping.replace("316c", "316d")}")
+  expect_refusal(strict().passing_frame_types([0x0800]), each(names), damaged, :bad_checksum)
+}
+
+test "a table with listed types can be a constant" { expect_passed(built_in, "home", "8809 0101") }
+
+const built_in: TrustTable = bundled() catch _ { panic("the table is valid") }
