@@ -1,7 +1,7 @@
 // Compares packets and frames with a plain reading of the rules, which numbers their bits as the
 // RFCs do, and builds a new packet where the package edits one.
 
-import remarker { Mark, Port, Refusal, Remarking }
+import remarker { Mark, Port, Refusal, Remarking, TrustTable }
 import ./samples { addresses, bytes_of, edge, ipv6, ping, port_names, with_option }
 
 // What the caller is told, and the bytes that it's left with.
@@ -66,14 +66,14 @@ fn plain_packet(port: Port, before: [u8], packet: [u8], versions: [Int]) -> Outc
   :accepted(told, concat([before, after]))
 }
 
-fn plain_frame(port: Port, frame: [u8], type_at: Int = 12) -> Outcome {
+fn plain_frame(port: Port, frame: [u8], listed: [u16] = [], type_at: Int = 12) -> Outcome {
   if frame.size < type_at + 2 { return :refused(:cut_short(:in_frame_header), frame) }
   ether_type = field(frame, 8 * type_at, 16)
   match ether_type {
-    0x8100 | 0x88a8 | 0x9100 => plain_frame(port, frame, type_at + 4)
+    0x8100 | 0x88a8 | 0x9100 => plain_frame(port, frame, listed, type_at + 4)
     0x0800 => plain_packet(port, frame[..type_at + 2], frame[type_at + 2..], [4])
     0x86dd => plain_packet(port, frame[..type_at + 2], frame[type_at + 2..], [6])
-    0x0806 => :accepted(none, frame)
+    _ if ether_type == 0x0806 or listed.has(u16(ether_type)) => :accepted(none, frame)
     else => :refused(:unsupported_type(u16(ether_type)), frame)
   }
 }
@@ -90,7 +90,11 @@ fn real_frame(port: Port, sent: [u8]) -> Outcome {
   :accepted(told, frame)
 }
 
-fn port_named(name: Str) -> Port { edge().port(name) else panic("{name} isn't a port") }
+fn port_in(table: TrustTable, name: Str) -> Port {
+  table.port(name) else panic("{name} isn't a port")
+}
+
+fn port_named(name: Str) -> Port { port_in(edge(), name) }
 
 // Tries the packet by itself, and in a frame that has these tags and this type.
 fn expect_like_model(port: Port, tags_and_type: Str, packet: [u8]) {
@@ -145,4 +149,40 @@ test "a frame that's cut anywhere, or has any bit flipped, is handled as the mod
     List.filled_by(8 * frame.size, bit => { with_field(frame, bit, 1, 1 - field(frame, bit, 1)) })
 
   for sent in cut + flipped { expect real_frame(port, sent) == plain_frame(port, sent) }
+}
+
+test "every frame type can be listed, and is then handled as the model says" {
+  port = port_in(edge().passing_frame_types(List.filled_by(0x10000, n => u16(n))), "home")
+  var frame = bytes_of("{addresses} 0000 4500 0806")
+  for ether_type in 0..=0xffff {
+    frame.store_be16(12, u16(ether_type))
+    expect real_frame(port, frame) == plain_frame(port, frame, [u16(ether_type)])
+  }
+}
+
+// These are drawn more often than chance would have it, so that lists and frames often meet.
+const notable_types: [u16; 9] = [0, 0x0800, 0x0806, 0x8100, 0x86dd, 0x8809, 0x88a8, 0x9100, 0xffff]
+
+fn type_drawn(n: u16) -> u16 { notable_types.get(n % 16) else n }
+
+test "generated lists of types are obeyed as the model says" (
+  first: List<u16>,
+  second: List<u16>,
+  other: u16,
+  is_tagged: Bool,
+) {
+  table =
+    edge().passing_frame_types(first.map(type_drawn)).passing_frame_types(second.map(type_drawn))
+  listed = (first + second).map(type_drawn)
+  tag = if is_tagged { "8100 {type_drawn(other).hex(4)}" } else { "" }
+  for name in port_names {
+    port = port_in(table, name)
+    plain_port = port_named(name)
+    for ether_type in Set.of(listed + notable_types + [other]) {
+      for inside in ["", ping, ipv6("6bb1 2345")] {
+        frame = bytes_of("{addresses} {tag} {ether_type.hex(4)} {inside}")
+        expect real_frame(port, frame) == plain_frame(plain_port, frame, listed)
+      }
+    }
+  }
 }
