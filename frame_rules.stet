@@ -14,17 +14,19 @@ spec fn end_of_types(frame: [u8], type_at: Int) -> Int {
   if is_tag { end_of_types(frame, type_at + 4) } else { type_at + 2 }
 }
 
-pub spec fn last_type_in(frame: [u8]) -> Int { word_at(frame, packet_start(frame) - 2) }
+pub spec fn last_type_in(frame: [u8]) -> u16 { u16(word_at(frame, packet_start(frame) - 2)) }
 
 pub spec fn packet_in(frame: [u8]) -> [u8] { frame[min(packet_start(frame), frame.size)..] }
 
 // Whether `passing_frame_types` was given this type.
-pub spec fn Port.lists(self, ether_type: Int) -> Bool {
-  0 <= ether_type <= 0xffff and @listed_types.has(u16(ether_type))
+pub spec fn Port.lists(self, ether_type: u16) -> Bool { @listed_types.has(ether_type) }
+
+pub spec fn Port.lists_nothing(self) -> Bool {
+  every ether_type: u16 { not @lists(ether_type) }
 }
 
 // Whether a frame of this type is accepted with no mark.
-pub spec fn Port.passes(self, ether_type: Int) -> Bool {
+pub spec fn Port.passes(self, ether_type: u16) -> Bool {
   ether_type == 0x0806 or (@lists(ether_type) and ether_type != 0x0800 and ether_type != 0x86dd)
 }
 
@@ -40,7 +42,7 @@ pub spec fn frame_refusal(frame: [u8]) -> Refusal? {
   packet = packet_in(frame)
   if frame.size < packet_start(frame) { return :cut_short(:in_frame_header) }
   if ether_type == 0x0806 { return none }
-  if ether_type != 0x0800 and ether_type != 0x86dd { return :unsupported_type(u16(ether_type)) }
+  if ether_type != 0x0800 and ether_type != 0x86dd { return :unsupported_type(ether_type) }
   if packet.size > 0 and version_in(packet) != if ether_type == 0x0800 { 4 } else { 6 } {
     return :wrong_version(version_in(packet))
   }

@@ -45,6 +45,11 @@ pub restricted fn TrustTable.honoring_customer_marks(self, names: [Text]) -> Tru
     }
   }
 
+  // Each port keeps its listed frame types.
+  claim if succeeds {
+    every name: Text { result.port(name)?.listed_types == @port(name)?.listed_types }
+  }
+
   claim if succeeds { result.names() == @names() }
 
   var ports = copy @ports

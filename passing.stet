@@ -5,8 +5,28 @@ part of remarker
 // Returns a table whose ports also accept frames of these types, unchanged and with no mark, and
 // leaves this table as it is. IPv4 and IPv6 frames are still rewritten, even if they're listed.
 pub fn TrustTable.passing_frame_types(self, ether_types: [u16]) -> TrustTable {
+  claim result.names() == @names()
+  claim every name: Text {
+    if @port(name) is some(before) {
+      result.port(name) is some(after) and after.adds_only(before, ether_types)
+    } else {
+      result.port(name) is none
+    }
+  }
+
   var ports = copy @ports
   for _, edit port in ports { port.listed_types.extend(ether_types) }
 
   TrustTable { ports }
+}
+
+// This port lists these types as well as the other's, and is otherwise the same.
+pub spec fn Port.adds_only(self, before: Port, added: [u16]) -> Bool {
+  @name == before.name
+    and @trust == before.trust
+    and @is_honored == before.is_honored
+    and @outputs == before.outputs
+    and every ether_type: u16 {
+      @lists(ether_type) == (before.lists(ether_type) or added.has(ether_type))
+    }
 }

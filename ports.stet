@@ -45,6 +45,7 @@ fn printable(name: Str) -> Text { error.printable(name, max_bytes: Int.max_value
 fn port_with(name: Str, trust: Trust) -> Port {
   proved require trust.is_sound()
   claim result.name == name and result.trust == trust and not result.is_honored
+  claim result.lists_nothing()
 
   outputs = match trust {
     :trusted => all_marks

@@ -120,7 +120,8 @@ pub fn send_packet(settings: [PortSetting], premium: [Text], row: PortSetting, e
   proof remarking_is_safe(table, row, premium, old packet, packet, _told)
 }
 
-// The same for a frame. Only ARP gets through without having its packet rewritten.
+// The same for a frame, with no types listed. Only ARP gets through without having its packet
+// rewritten.
 pub fn send_frame(settings: [PortSetting], premium: [Text], row: PortSetting, edit frame: [u8]) {
   require settings.has(row)
   spec start = remarker.packet_start(old frame)

@@ -44,7 +44,7 @@ pub fn TrustTable.new(settings: [PortSetting]) -> TrustTable fails InvalidTable 
   claim if succeeds { result.names() == settings.map(setting => setting.name) }
 
   claim if succeeds {
-    every _, port in result.ports { not port.is_honored }
+    every _, port in result.ports { not port.is_honored and port.lists_nothing() }
   }
 
   problems = validate(settings)
@@ -56,6 +56,7 @@ pub fn TrustTable.new(settings: [PortSetting]) -> TrustTable fails InvalidTable 
       port.name == name and not port.is_honored and any row in settings[..at] { row.name == name }
     }
 
+    invariant every _, port in ports { port.lists_nothing() }
     invariant every row in settings[..at] { ports.get(row.name)?.trust == row.trust }
 
     ports[setting.name] = port_with(setting.name, setting.trust)
