@@ -1,7 +1,7 @@
 // The package's promises, proved of the calls that a user makes. They're worded apart from the
 // code's own definitions, so a byte's mark is `byte / 4` here, and its congestion bits `byte % 4`.
 
-import ./remarker { PortSetting, Remarking, Summary, Trust, TrustTable }
+import ./remarker { PortSetting, Refusal, Remarking, Summary, Trust, TrustTable, UnknownPort }
 
 pub proof fn congestion_bits_are_never_altered(table: TrustTable, name: Text, byte: u8) {
   require table.port(name) is not none
@@ -222,4 +222,92 @@ pub fn a_second_rewrite_keeps_a_frame(table: TrustTable, name: Text, edit frame:
   once = copy frame
   told = table.rewrite_frame(name, edit frame) catch _ { return false }
   frame == once and told?.leaves == told?.arrived
+}
+
+// Follows a frame through a table that has types listed both before and after the marked call.
+pub fn send_frame_with_types_listed(
+  settings: [PortSetting],
+  first: [u16],
+  premium: [Text],
+  second: [u16],
+  row: PortSetting,
+  edit frame: [u8],
+) -> Remarking? {
+  require settings.has(row)
+  spec start = remarker.packet_start(old frame)
+  spec ether_type = remarker.last_type_in(old frame)
+  spec is_passed = start <= (old frame).size
+    and not is_ip(ether_type)
+    and (ether_type == 0x0806 or first.has(ether_type) or second.has(ether_type))
+
+  claim succeeds
+    == (remarker.is_valid(settings)
+      and can_honor(settings, premium)
+      and (is_passed or remarker.frame_refusal(old frame) is none))
+  claim if succeeds { (result is none) == is_passed }
+  claim if fails or is_passed {
+    frame == old frame
+  } else {
+    frame[..start] == (old frame)[..start]
+      and leaves_safely(row, premium, (old frame)[start..], frame[start..])
+  }
+
+  table = TrustTable.new(settings)
+    .passing_frame_types(first)
+    .honoring_customer_marks(premium)
+    .passing_frame_types(second)
+  told = try table.rewrite_frame(row.name, edit frame)
+  proof remarking_is_safe(table, row, premium, (old frame)[start..], frame[start..], told)
+  told
+}
+
+spec fn is_ip(ether_type: u16) -> Bool { ether_type is 0x0800 | 0x86dd }
+
+// However a table was made, it can't be used to get an IP packet past its port's rewrite.
+pub fn no_mark_means_unchanged_and_not_ip(
+  table: TrustTable,
+  name: Text,
+  edit frame: [u8],
+) -> Remarking? {
+  claim if succeeds and result is none {
+    frame == old frame and not is_ip(remarker.last_type_in(frame))
+  }
+
+  table.rewrite_frame(name, edit frame)
+}
+
+// A frame whose type isn't on a list is handled by the rules of the table from before that list.
+pub fn send_unlisted_frame(
+  table: TrustTable,
+  listed: [u16],
+  name: Text,
+  edit frame: [u8],
+) -> Remarking? {
+  proved require not listed.has(remarker.last_type_in(frame))
+
+  claim if table.port(name) is some(before) {
+    fails == (before.frame_refusal(old frame) is not none)
+      and (if fails Refusal(refusal) { before.frame_refusal(old frame) == refusal })
+      and if succeeds {
+        before.remarked_frame(old frame, frame, result)
+      } else {
+        frame == old frame
+      }
+  } else {
+    fails UnknownPort { .. }
+  }
+
+  table.passing_frame_types(listed).rewrite_frame(name, edit frame)
+}
+
+pub proof fn listing_keeps_bytes_and_summaries(
+  table: TrustTable,
+  listed: [u16],
+  name: Text,
+  byte: u8,
+) {
+  require table.port(name) is not none
+
+  claim table.passing_frame_types(listed).rewrite(name, byte) == table.rewrite(name, byte)
+  claim table.passing_frame_types(listed).summaries() == table.summaries()
 }
