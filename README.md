@@ -49,7 +49,7 @@ fn admit(table: TrustTable, port: Str, edit frame: [u8]) -> Bool {
     return false
   }
 
-  // It's none for an ARP frame, which has no mark.
+  // It's none for ARP or a listed type, which has no mark.
   if remarking is some(marks) { Log.line("mark {marks.arrived} left as {marks.leaves}") }
   true
 }
@@ -68,7 +68,7 @@ customer's mark. The call fails with `UnknownPort`, or else with the first `Refu
 | `Refusal` | Why |
 |-|-|
 | `:cut_short(:in_frame_header)` | The frame ends before its last type is complete. |
-| `:unsupported_type(type)` | The type after any VLAN tags (8100, 88a8, 9100) isn't IPv4, IPv6 or ARP. MPLS or PPPoE could hide a marked packet. |
+| `:unsupported_type(type)` | The type after any VLAN tags (8100, 88a8, 9100) isn't IPv4, IPv6 or ARP, and isn't listed. MPLS or PPPoE could hide a marked packet. |
 | `:cut_short(:before_packet)` | The packet has no bytes. |
 | `:wrong_version(found)` | The IP version is neither 4 nor 6, or isn't the one that the frame announced. |
 | `:bad_header_length` | An IPv4 header claims fewer than five words. |
@@ -78,6 +78,23 @@ customer's mark. The call fails with `UnknownPort`, or else with the first `Refu
 **VLAN priority bits and a tunnel's inner headers aren't rewritten.** If your network acts on
 either, a customer can still choose them.
 
+## Passing LACP, LLDP and other frame types
+A link's own frames, such as LACP, LLDP and 802.1X (888e), are refused as unsupported types. List
+those that your network needs:
+```stet
+bundled = table.passing_frame_types([0x8809, 0x88cc])  // LACP and LLDP
+```
+Every port of the table that this returns accepts those types as it does ARP: unchanged, with no
+mark, and behind any VLAN tags. The first table stays as it was, so find your ports in the new one.
+A second call adds to the list, which takes at most 8 KB on each port.
+
+**Listing IPv4 (0800) or IPv6 (86dd) has no effect.** Those frames are still checked and rewritten,
+because only the marked call may honor a customer's marks. Nor has listing a VLAN tag's type.
+
+**Nothing inside a listed frame is looked at.** If you list a type that can carry a packet, such as
+MPLS or PPPoE, that packet keeps its customer's mark. Summaries don't show the list, and banning the
+marked call doesn't ban it, so review it with the table.
+
 ## Calls
 | Call | What it does |
 |-|-|
@@ -86,7 +103,8 @@ either, a customer can still choose them.
 | `table.rewrite(name, byte)` | Rewrites a traffic-class byte, or fails with `UnknownPort`. |
 | `table.port(name)`, `port.rewrite(byte)` | Finds a port once, for a packet loop. Each rewrite is then one array lookup. |
 | `table.rewrite_packet(name, edit bytes)`, `port.rewrite_packet(edit bytes)` | Rewrites an IPv4 or IPv6 packet in place. Returns a `Remarking`, with the `version` (`:ipv4` or `:ipv6`), the mark that `arrived` and the one that `leaves`. |
-| `table.rewrite_frame(name, edit bytes)`, `port.rewrite_frame(edit bytes)` | The same for an Ethernet frame. Returns none for ARP, which is accepted unchanged. |
+| `table.rewrite_frame(name, edit bytes)`, `port.rewrite_frame(edit bytes)` | The same for an Ethernet frame. Returns none for ARP or a listed type, which is accepted unchanged. |
+| `table.passing_frame_types(types)` | Returns a table whose ports also pass these frame types, as they do ARP. |
 | `table.summaries()`, `port.summary()` | Gives the output for each of the 64 marks, as an array and as text. A summary's `allowed_marks()` are those that can leave the port. |
 | `mark_of(byte)`, `congestion_of(byte)`, `with_mark(byte, mark)` | Take a byte apart, and put it together. |
 
@@ -136,13 +154,20 @@ their terms, and proved.stet follows a packet and a frame from a table's rows to
 - An accepted packet's traffic class becomes what its port's `rewrite` gives. So its congestion bits
   are kept, an untrusted mark is bleached unless it's honored, and only an allowed mark leaves.
 - What was accepted is accepted again on the same port, and that second rewrite changes nothing.
-- The caller is told the true version and marks. An ARP frame, and no other, is accepted with no
-  mark, and it doesn't change.
+- The caller is told the true version and marks. A frame is accepted with no mark exactly when its
+  last type is ARP, or is listed and isn't IPv4 or IPv6. Then it doesn't change.
 - A call is refused exactly when its port is unknown or a `Refusal` above applies, and it gives the
   first that does. Then no byte changes, so a damaged header is never made to look sound.
 
+These hold for every list of frame types.
+- A new table lists none. Listing adds just the given types, on every port, and changes no port's
+  trust, honoring or summary. The marked call keeps the list.
+- No list lets an IPv4 or IPv6 frame through without its port's rewrite.
+- A frame whose type isn't on a list gets the refusal or the rewrite that it got before that list.
+
 ## Where the proofs stop
 - They take the table as it's written, so they can't tell that a customer was listed as `:trusted`.
+- They see only the packet that follows a frame's last type, and not one inside a listed frame.
 - They cover the calls that the package has today. A new function could pass them all and still let
   a customer's marks through, by making a port `:trusted`, keeping a waiver in a constant, or
   returning a byte that it hadn't passed to `rewrite`. So review each new function for that.
