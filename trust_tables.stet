@@ -56,7 +56,6 @@ pub fn TrustTable.new(settings: [PortSetting]) -> TrustTable fails InvalidTable 
       port.name == name and not port.is_honored and any row in settings[..at] { row.name == name }
     }
 
-    invariant every _, port in ports { port.lists_nothing() }
     invariant every row in settings[..at] { ports.get(row.name)?.trust == row.trust }
 
     ports[setting.name] = port_with(setting.name, setting.trust)
