@@ -127,24 +127,26 @@ To allow it in one module, write `only src/premium` in place of `nobody`. A ban 
 from listing a port as `:trusted`, or mapping each mark to itself, so review the table too.
 
 ## What's proved
+Here, the *marked call* is `honoring_customer_marks`, and a frame's *last type* is the one after any
+VLAN tags.
+
 These hold for every byte and every table. proved.stet states the first five.
 - The two congestion-notification bits are never altered.
 - A packet from an untrusted port leaves marked best effort, unless the marked call named its port.
   Then it keeps its mark, as it does on a trusted port.
 - A mapped port follows its rules, and only outputs a mark that's a rule's `to` or its `otherwise`.
 - Rewriting an already rewritten byte on the same port changes nothing.
-- A table is refused exactly when it has one of the three problems above.
+- A table is refused exactly when it has one of the three problems that `validate` looks for.
 - Each problem that's reported is real, and has the right port and mark. None is left out, except
   that a row's outputs aren't checked while its rules disagree.
 - The marked call changes only the untrusted ports that it names, and fails exactly when it names an
-  unknown port or a mapped one. The failure names such a port, and says truly which kind it is.
-- An honored port holds a private waiver for its own name. The compiler checks that no function but
-  the marked call makes one.
+  unknown port or a mapped one. The failure gives that port's name and the right reason.
+- No other call turns an untrusted port into an honored one.
 - `summaries()` has one summary for each port, in the table's order, with the right name and label.
 - A port's summary has the marks that its `rewrite` gives, and its `allowed_marks()` are just those,
   in rising order.
-- The lines that are chosen for a summary's text cover all 64 marks, and each is true of its marks.
-  Joining marks into ranges neither adds nor drops one.
+- A summary sorts all 64 marks into lines, each by what becomes of it. Joining marks into ranges
+  neither adds nor drops one.
 - Every call ends without a panic, given enough memory.
 
 These hold for every packet and frame, on every port. packet_rules.stet and frame_rules.stet define
@@ -154,23 +156,29 @@ their terms, and proved.stet follows a packet and a frame from a table's rows to
 - An accepted packet's traffic class becomes what its port's `rewrite` gives. So its congestion bits
   are kept, an untrusted mark is bleached unless it's honored, and only an allowed mark leaves.
 - What was accepted is accepted again on the same port, and that second rewrite changes nothing.
-- The caller is told the true version and marks. A frame is accepted with no mark exactly when its
-  last type is ARP, or is listed and isn't IPv4 or IPv6. Then it doesn't change.
+- The caller is told the true version and marks.
+- A frame is accepted with no mark exactly when its last type is ARP, or a listed type other than
+  IPv4 and IPv6. Then it doesn't change.
 - A call is refused exactly when its port is unknown or a `Refusal` above applies, and it gives the
   first that does. Then no byte changes, so a damaged header is never made to look sound.
 
 These hold for every list of frame types.
 - A new table lists none. Listing adds just the given types, on every port, and changes no port's
   trust, honoring or summary. The marked call keeps the list.
-- No list lets an IPv4 or IPv6 frame through without its port's rewrite.
-- A frame whose type isn't on a list gets the refusal or the rewrite that it got before that list.
+- A frame whose last type is IPv4 or IPv6 is checked and rewritten, whatever is listed.
+- Listing some types doesn't change what happens to a frame of any other type.
 
 ## Where the proofs stop
 - They take the table as it's written, so they can't tell that a customer was listed as `:trusted`.
-- They see only the packet that follows a frame's last type, and not one inside a listed frame.
+- **They don't cover an IP packet inside a listed frame or a tunnel.** It keeps its customer's mark,
+  even on an untrusted port, and whatever the port's summary says. MPLS and PPPoE can carry one. So
+  can another kind of VLAN tag, such as 9200, or a frame that has a length in place of its type, as
+  when you list 0026 for spanning tree.
 - They cover the calls that the package has today. A new function could pass them all and still let
-  a customer's marks through, by making a port `:trusted`, keeping a waiver in a constant, or
-  returning a byte that it hadn't passed to `rewrite`. So review each new function for that.
+  a customer's marks through, by making a port `:trusted` or returning a byte that it hadn't passed
+  to `rewrite`. It could also keep a `Waiver` in a constant. That's the private record that an
+  honored port has to hold, and no function but the marked call may make one. So review each new
+  function for those.
 - They stop before any text is written. A summary's lines are proved, but not their characters.
 - A `Summary` is plain data, so one that you build or edit yourself needn't describe any port.
 - The compiler checks that `port.rewrite`, `port.rewrite_packet` and `port.rewrite_frame` don't
