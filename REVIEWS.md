@@ -38,3 +38,60 @@ untrusted, M is a frame's addresses, and A is README.md's IPv4 header with mark 
    itself passes all 64, as `:trusted` does, and its summary is headed `(mapped)`.
 5. **Two names can look alike in a summary.** A trusted `home` that ends in a zero-width space looks
    the same as the untrusted `home`. Should such names be refused or escaped?
+
+## 2027-01-07, second review, at 5f50d6a
+**Two bugs were found, one in time and one in memory.** No answer was wrong.
+
+### Bugs
+Both were seen in a program that adds the package, built with `stet build`. Every port is untrusted,
+and port `i` is named `ge-0/0/{i}`.
+
+1. **With frame types listed, honoring customers one at a time takes minutes.**
+   - Input: 32,000 ports, with README.md's list `[0x8809, 0x88cc]`. Then, for each `i` in `0..3200`,
+     `table = table.honoring_customer_marks(["ge-0/0/{i}"])`.
+   - Right: seconds. NOTES.md says that a second call adds to the first, and a caller who wants to
+     skip a stale name may well call once for each, since one bad name fails a whole call. Passing
+     LACP and LLDP shouldn't change what that costs.
+   - Seen: **149 s.** The same loop takes 5.8 s with no types listed, and one call with all 3,200
+     names takes 0.13 s. With 4,096 ports and 1,000 calls, it's 5.9 s against 0.17 s with no list.
+2. **A list can take twice the memory that README.md allows.** This one is minor.
+   - Input: 100,000 ports, and one call of `passing_frame_types`.
+   - Right: README.md says that the list "takes at most 8 KB on each port".
+   - Seen: the peaks below, against 35 MB without the call. The first is README.md's own example,
+     which takes twice as much as the same types in the other order.
+
+     | List | Peak resident memory | For each port |
+     |-|-|-|
+     | `[0x8809, 0x88cc]` | 886 MB | **8.5 KB** |
+     | `[0x88cc, 0x8809]` | 472 MB | 4.4 KB |
+     | `[0xfff0, 0xffff]` | 1,618 MB | **16 KB** |
+
+### What else was tried
+- **Other builds.** A new model agreed on 200,000 frames, rewritten side by side in one buffer, in
+  native, JavaScript and Wasm builds. It did so for a table built at run time, one built from a
+  constant, and one that native threads shared while some of them listed types on it.
+- **The payload isn't read,** which README.md says that no test shows. From C, 224 frames whose
+  payloads lay in unreadable memory got the right answers: IPv4 with each header length, IPv6, ARP
+  and a listed type, with up to three tags, on each kind of port.
+- **Rows read from JSON.** A mark over 63, a type over ffff, and a missing or `honored` trust are
+  refused. A caller can't give a `Port` or a `TrustTable` a JSON form, and so can't forge one that
+  way. Editing a summary doesn't change its port.
+- **The ban** held in `stet run`, in development, debug and Wasm builds, and against a trait's
+  method and a task. `only src/premium` works as README.md says.
+- **Odd names and large reports.** An empty name, a NUL and Unicode's line separators are handled.
+  A table with 3 million problems was refused and its text written in under a second.
+  `stet release` passes.
+
+### For the owner to decide
+The first review's five gaps stand. These two are new, and each was seen.
+
+1. **The ban covers one copy of the package.** With README.md's line in place, a program that also
+   adds the package as `other/remarker` builds, and honors a port through that copy. The second copy
+   shows in package.stet, and `nobody may use other opt-outs` refuses its call. Should README.md
+   recommend that line too?
+2. **A name of plain characters can imitate the text around it.** One row named
+   `shop is listed more than once; port uplink`, with the single rule 46 to 34, gives the very same
+   `InvalidTable` text as a table that lists `shop` twice and has that rule on `uplink`. In printed
+   summaries, a trusted port whose name is two spaces and then `to 0: 1-63` has an indented heading,
+   so its `unchanged: 0-63` seems to belong to the port above. That matters only if customers choose
+   names. Should names be quoted?
