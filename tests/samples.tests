@@ -1,4 +1,4 @@
-// An edge, some packets and two checks, for the tests of packets and frames to share.
+// An edge, some packets, lists of frame types and two checks, for the other tests to share.
 
 import codec
 import remarker { PortSetting, Refusal, Remarking, Rule, Translation, TrustTable }
@@ -51,3 +51,22 @@ pub fn expect_refusal(table: TrustTable, name: Str, sent: [u8], refusal: Refusal
   expect port.rewrite_frame(edit frame) fails Refusal(on_port) and on_port == refusal
   expect frame == sent
 }
+
+// Evenly spaced frame types. A few of these can make a list that's long, scattered or both.
+pub data Stretch { first: u16, gap: Gap, count: Count, is_falling: Bool }
+pub type Gap = u8 where it < 4
+pub type Count = Int where 0 <= it <= 3000
+pub type Stretches = List<Stretch> where it.size <= 3
+
+pub fn types_in(stretches: [Stretch]) -> List<u16> {
+  stretches.flat_map(stretch => {
+    step = 1 + stretch.gap
+    types = List.filled_by(stretch.count, n => u16((stretch.first + n * step) % 0x10000))
+    if stretch.is_falling { types.reversed() } else { types }
+  })
+}
+
+pub fn every_type() -> List<u16> { List.filled_by(0x10000, n => u16(n)) }
+
+// Every other type from 1 up, so that each is a run of its own.
+pub fn odd_types(count: Int) -> List<u16> { List.filled_by(count, n => u16(2 * n + 1)) }
