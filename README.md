@@ -86,7 +86,11 @@ bundled = table.passing_frame_types([0x8809, 0x88cc])  // LACP and LLDP
 ```
 Every port of the table that this returns accepts those types as it does ARP: unchanged, with no
 mark, and behind any VLAN tags. The first table stays as it was, so find your ports in the new one.
-A second call adds to the list, which takes at most 8 KB on each port.
+A second call adds to the list.
+
+Each port has a copy of the list, which takes 4 bytes for each run of consecutive types, in whatever
+order you give them. Once a list has had more than 2,048 runs, it takes up to 8 KB on each port. No
+list takes more.
 
 **Listing IPv4 (0800) or IPv6 (86dd) has no effect.** Those frames are still checked and rewritten,
 because only the marked call may honor a customer's marks. Nor has listing a VLAN tag's type.

@@ -65,5 +65,5 @@ pub restricted fn TrustTable.honoring_customer_marks(self, names: [Text]) -> Tru
     }
   }
 
-  TrustTable { ports }
+  TrustTable { ports, listed_types: copy @listed_types }
 }

@@ -14,10 +14,14 @@ pub fn TrustTable.passing_frame_types(self, ether_types: [u16]) -> TrustTable {
     }
   }
 
-  var ports = copy @ports
-  for _, edit port in ports { port.listed_types.extend(ether_types) }
+  var listed_types = copy @listed_types
+  listed_types.extend(ether_types)
 
-  TrustTable { ports }
+  // A copy has none of the spare room that the set gained as it grew.
+  var ports = copy @ports
+  for _, edit port in ports { port.listed_types = copy listed_types }
+
+  TrustTable { ports, listed_types }
 }
 
 // This port lists these types as well as the other's, and is otherwise the same.

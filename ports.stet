@@ -28,7 +28,7 @@ pub type Port {
   waiver: Waiver? = none,
   // The frame types given to `passing_frame_types`. Each port has a copy, because a table that
   // shared one Frozen set couldn't be a user's constant.
-  listed_types: TypeSet = TypeSet {},
+  listed_types: TypeSet = TypeSet.empty(),
 }
   claim @trust.is_sound()
   claim if @is_honored { @trust is :untrusted }

@@ -9,4 +9,5 @@ must terminate
 import error
 
 part marks, translations, ports, validation, trust_tables, honoring, summaries
-part refusals, checksums, packet_rules, packets, frame_rules, frames, type_sets, passing
+part refusals, checksums, packet_rules, packets, frame_rules, frames
+part type_runs, type_sets, passing

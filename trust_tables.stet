@@ -3,8 +3,9 @@
 part of remarker
 
 // Ports that have passed validation.
-pub type TrustTable { ports: Map<Text, Port> }
+pub type TrustTable { ports: Map<Text, Port>, listed_types: TypeSet = TypeSet.empty() }
   claim every name, port in @ports { port.name == name }
+  claim every _, port in @ports { port.listed_types == @listed_types }
 
 // The names of the ports, in the order that they were listed.
 pub spec fn TrustTable.names(self) -> [Text] { @ports.keys() }

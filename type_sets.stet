@@ -1,21 +1,27 @@
-// A set of frame types, with one bit for each. Every port has one, so it's kept small: it takes no
-// memory while it's empty, and 8 KB when it's full.
+// A set of frame types. Every port has a copy, so it's kept small: it takes 4 bytes for each run of
+// consecutive types, or one bit for each type once the runs would take more than 8 KB.
 
 part of remarker
 
-type TypeSet { bits: List<u8> = [] }
+const type_count = 0x10000
+const max_set_bytes = type_count / 8
+const max_runs = max_set_bytes / 4
+
+type TypeSet = few(FewRuns) | scattered(TypeBits)
+
+type FewRuns { runs: List<TypeRun> = [] }
+  claim are_tidy(@runs) and @runs.size <= max_runs
+
+type TypeBits { bits: List<u8> = [] }
+  claim @bits.size <= max_set_bytes
+
+fn TypeSet.empty() -> TypeSet { :few(FewRuns {}) }
 
 fn TypeSet.has(self, ether_type: u16) -> Bool {
-  @bits.get(ether_type / 8) is some(byte) and (byte >> (ether_type % 8)) % 2 == 1
-}
-
-fn TypeSet.add(edit self, ether_type: u16) {
-  claim every other: u16 {
-    @has(other) == (other == ether_type or (old self).has(other))
+  match self {
+    :few(few) => few.has(ether_type)
+    :scattered(bits) => bits.has(ether_type)
   }
-
-  @bits.grow_to(ether_type / 8 + 1, 0)
-  @bits[ether_type / 8] |= u8(1) << (ether_type % 8)
 }
 
 fn TypeSet.extend(edit self, ether_types: [u16]) {
@@ -23,5 +29,50 @@ fn TypeSet.extend(edit self, ether_types: [u16]) {
     @has(other) == (ether_types.has(other) or (old self).has(other))
   }
 
-  for ether_type in ether_types { @add(ether_type) }
+  match edit self {
+    :few(few) => self = set_of(tidied(few.runs + ether_types.map(run_of)))
+    :scattered(bits) => for ether_type in ether_types { bits.add(ether_type) }
+  }
+}
+
+fn set_of(take runs: List<TypeRun>) -> TypeSet {
+  proved require are_tidy(runs)
+  claim every ether_type: u16 { result.has(ether_type) == runs_have(runs, ether_type) }
+
+  if runs.size <= max_runs { return :few(FewRuns { runs }) }
+
+  var bits = TypeBits {}
+  for at, run in runs {
+    invariant every other: u16 { bits.has(other) == runs_have(runs[..at], other) }
+
+    for n in Int(run.first)..Int(run.last) + 1 {
+      invariant every other: u16 {
+        bits.has(other) == (runs_have(runs[..at], other) or run.first <= other < n)
+      }
+
+      bits.add(u16(n))
+    }
+  }
+
+  :scattered(bits)
+}
+
+fn FewRuns.has(self, ether_type: u16) -> Bool {
+  claim result == runs_have(@runs, ether_type)
+
+  at = @runs.partition_point(run => run.last < ether_type)
+  @runs.get(at) is some(run) and run.first <= ether_type
+}
+
+fn TypeBits.has(self, ether_type: u16) -> Bool {
+  @bits.get(ether_type / 8) is some(byte) and (byte >> (ether_type % 8)) % 2 == 1
+}
+
+fn TypeBits.add(edit self, ether_type: u16) {
+  claim every other: u16 {
+    @has(other) == (other == ether_type or (old self).has(other))
+  }
+
+  @bits.grow_to(ether_type / 8 + 1, 0)
+  @bits[ether_type / 8] |= u8(1) << (ether_type % 8)
 }

@@ -1,5 +1,5 @@
 import remarker { PortSetting, Refusal, Remarking, Rule, Translation, TrustTable, UnknownPort }
-import ./samples { bleached_ping, expect_refusal, expect_rewrite, frame_of, ipv6, ping }
+import ./samples { bleached_ping, expect_refusal, expect_rewrite, frame_of, ipv6, odd_types, ping }
 
 const names: List<Text> = ["uplink", "home", "shop"]
 
@@ -99,6 +99,9 @@ test "listing IPv4 lets no damaged header through" {
   expect_refusal(strict().passing_frame_types([0x0800]), each(names), damaged, :bad_checksum)
 }
 
-test "a table with listed types can be a constant" { expect_passed(built_in, "home", "8809 0101") }
+test "a table with listed types can be a constant" {
+  expect_passed(each(built_in, built_in_scattered), "home", "8809 0101")
+}
 
 const built_in: TrustTable = bundled() catch _ { panic("the table is valid") }
+const built_in_scattered: TrustTable = built_in.passing_frame_types(odd_types(3000))
