@@ -61,3 +61,20 @@ test "a list that's given in several calls keeps within its bound" (stretches: S
     expect size_of_port(table) - size_of_port(plain) <= bound
   }
 }
+
+// Names half of a table's ports, one in each call.
+fn cost_of_honoring(listed: [u16]) -> Int {
+  var table = untrusted_ports(40).passing_frame_types(listed)
+  sim.bytes_allocated(() => {
+    for n in 0..20 { table = table.honoring_customer_marks(["ge-0/0/{n}"]) }
+  })
+}
+
+test "no generated list makes honoring one port at a time twice as costly" (stretches: Stretches) {
+  expect cost_of_honoring(types_in(stretches)) <= 2 * cost_of_honoring([])
+}
+
+test "nor does the longest or the most scattered list" {
+  listed = each(every_type(), odd_types(2048), odd_types(0x8000))
+  expect cost_of_honoring(listed) <= 2 * cost_of_honoring([])
+}
