@@ -122,6 +122,13 @@ premium = table.honoring_customer_marks(["home"])
 In the table that this returns, the named ports pass every mark as it was sent, even the network
 control ones. The call fails with `UnknownPort` or `MappedPort` if it names such a port.
 
+Like `passing_frame_types`, it copies the table only if the first one is still needed. So with a
+local variable, `table = table.honoring_customer_marks([name])` is quick, whatever the table's size
+or its list. If the first table has to survive a failure, as it does when you catch one and carry
+on, each call copies every port and its list, and `stet check` may warn of that. With a short list
+the copy costs little more than with none, but a list of some 70 runs doubles it. To skip stale
+names without that cost, check each with `table.port(name)`, and give the rest to one call.
+
 It's an opt-out. To ban it, put this in your program's package.stet:
 
     limits

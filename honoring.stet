@@ -21,8 +21,9 @@ fn signs_waiver() -> Bool { true }
 claim never uses signs_waiver except [TrustTable.honoring_customer_marks]
 
 // Returns a table in which the named ports pass every mark as it was sent, and leaves this table as
-// it is. Naming a port that's trusted, or already honored, changes nothing.
-pub restricted fn TrustTable.honoring_customer_marks(self, names: [Text]) -> TrustTable
+// it is. Naming a port that's trusted, or already honored, changes nothing. The table is copied
+// only if the caller goes on using it.
+pub restricted fn TrustTable.honoring_customer_marks(take self, names: [Text]) -> TrustTable
     fails UnknownPort | MappedPort {
   weakens "Customers on the named ports choose their own priority, up to network control."
 
@@ -52,18 +53,19 @@ pub restricted fn TrustTable.honoring_customer_marks(self, names: [Text]) -> Tru
 
   claim if succeeds { result.names() == @names() }
 
-  var ports = copy @ports
+  var ports = take @ports
   for name in names {
-    port = @port(name) else fail UnknownPort { name }
+    edit port = ports.get(name) else fail UnknownPort { name }
     match port.trust {
       :trusted => {}
       :untrusted => {
-        waiver = Waiver { port: name }
-        ports[name] = Port { ..port, is_honored: true, outputs: all_marks, waiver }
+        port.is_honored = true
+        port.outputs = all_marks
+        port.waiver = Waiver { port: name }
       }
       :mapped(_) => fail MappedPort { name }
     }
   }
 
-  TrustTable { ports, listed_types: copy @listed_types }
+  TrustTable { ports, listed_types: @listed_types }
 }

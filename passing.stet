@@ -3,8 +3,9 @@
 part of remarker
 
 // Returns a table whose ports also accept frames of these types, unchanged and with no mark, and
-// leaves this table as it is. IPv4 and IPv6 frames are still rewritten, even if they're listed.
-pub fn TrustTable.passing_frame_types(self, ether_types: [u16]) -> TrustTable {
+// leaves this table as it is. IPv4 and IPv6 frames are still rewritten, even if they're listed. The
+// table is copied only if the caller goes on using it.
+pub fn TrustTable.passing_frame_types(take self, ether_types: [u16]) -> TrustTable {
   claim result.names() == @names()
   claim every name: Text {
     if @port(name) is some(before) {
@@ -14,11 +15,11 @@ pub fn TrustTable.passing_frame_types(self, ether_types: [u16]) -> TrustTable {
     }
   }
 
-  var listed_types = copy @listed_types
+  var listed_types = take @listed_types
   listed_types.extend(ether_types)
 
   // A copy has none of the spare room that the set gained as it grew.
-  var ports = copy @ports
+  var ports = take @ports
   for _, edit port in ports { port.listed_types = copy listed_types }
 
   TrustTable { ports, listed_types }

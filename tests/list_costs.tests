@@ -62,12 +62,16 @@ test "a list that's given in several calls keeps within its bound" (stretches: S
   }
 }
 
-// Names half of a table's ports, one in each call.
-fn cost_of_honoring(listed: [u16]) -> Int {
+// Builds a table, and names its first few ports, one in each call.
+fn honored(listed: [u16], call_count: Int) -> TrustTable {
   var table = untrusted_ports(40).passing_frame_types(listed)
-  sim.bytes_allocated(() => {
-    for n in 0..20 { table = table.honoring_customer_marks(["ge-0/0/{n}"]) }
-  })
+  for n in 0..call_count { table = table.honoring_customer_marks(["ge-0/0/{n}"]) }
+  table
+}
+
+fn cost_of_honoring(listed: [u16]) -> Int {
+  sim.bytes_allocated(() => { _ = honored(listed, 20) })
+    - sim.bytes_allocated(() => { _ = honored(listed, 0) })
 }
 
 test "no generated list makes honoring one port at a time twice as costly" (stretches: Stretches) {
