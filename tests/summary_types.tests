@@ -1,14 +1,15 @@
 // The line of a summary that shows the frame types that its port passes because they're listed.
 
-import remarker { TrustTable }
-import ./samples { edge, every_type }
+import remarker { Port, TrustTable }
+import ./samples { Stretches, edge, every_type, frame_of, odd_types, port_names, types_in }
 
 fn texts_of(table: TrustTable) -> List<Text> { table.summaries().map(summary => "{summary}") }
 
-fn text_on_port(table: TrustTable, name: Str) -> Text {
-  port = table.port(name) else panic("{name} isn't a port")
-  "{port.summary()}"
+fn port_in(table: TrustTable, name: Str) -> Port {
+  table.port(name) else panic("{name} isn't a port")
 }
+
+fn text_on_port(table: TrustTable, name: Str) -> Text { "{port_in(table, name).summary()}" }
 
 test "each summary ends with the listed types, and the first table's stay as they were" {
   first = edge()
@@ -49,4 +50,67 @@ test "a list of every type is shown without the six that have no effect" {
       == "  also passes frame types: 0000-07ff, 0801-0805, 0807-80ff, 8101-86dc, 86de-88a7, "
         + "88a9-90ff, 9101-ffff"
   }
+}
+
+fn read_type(text: Str) -> Int {
+  ether_type = Int(text.parse_digits(16) else panic("'{text}' isn't hex"))
+  expect text == ether_type.hex(4) and ether_type <= 0xffff
+  ether_type
+}
+
+// Reads what a summary has gained. Its runs have to rise, and be as long as they can.
+fn read_types(text: Str, without_list: Str) -> List<Int> {
+  var types = List<Int>()
+  if text == without_list { return types }
+  runs = text.strip_prefix("{without_list}\n  also passes frame types: ")
+    else panic("more than the last line has changed")
+  for run in runs.split_text(", ") {
+    (first, last) = run.cut('-')
+    low = read_type(first)
+    high = read_type(last else first)
+    expect (last is none) or low < high
+    if types.last() is some(previous) { expect previous + 1 < low }
+    for ether_type in low..=high { types.push(ether_type) }
+  }
+
+  types
+}
+
+fn accepts(port: Port, edit frame: [u8]) -> Bool {
+  _ = port.rewrite_frame(edit frame) catch _ { return false }
+  true
+}
+
+// Sends a frame of every type, and expects the summary to show just those that need the list.
+fn expect_true_summary(table: TrustTable, name: Str) {
+  port = port_in(table, name)
+  plain_port = port_in(edge(), name)
+  var frame = frame_of("0000"), passed = List<Int>()
+  for ether_type in 0..=0xffff {
+    frame.store_be16(12, u16(ether_type))
+    if accepts(port, edit frame) and not accepts(plain_port, edit frame) { passed.push(ether_type) }
+  }
+
+  expect read_types("{port.summary()}", "{plain_port.summary()}") == passed
+  expect table.summaries().has(port.summary())
+}
+
+// A list is drawn from around these as well, so that its runs often cross or touch them.
+const notable_types: [u16; 8] = [0x0001, 0x0800, 0x0806, 0x8100, 0x86dd, 0x88a8, 0x9100, 0xfffe]
+
+test "a summary shows just the types that a generated list gets through its port" (
+  stretches: Stretches,
+  near_notable: List<u8>,
+  port: u8,
+) {
+  second = near_notable.map(n => u16(Int(notable_types[n % 8]) + n / 8 % 3 - 1))
+  table = edge().passing_frame_types(types_in(stretches)).passing_frame_types(second)
+  expect_true_summary(table, port_names[port % 4])
+}
+
+test "so it does for the longest and the most scattered lists" {
+  even_types = odd_types(0x8000).map(ether_type => ether_type - 1)
+  first = each(every_type(), odd_types(2048), odd_types(2049), odd_types(0x8000), even_types)
+  expect_true_summary(edge().passing_frame_types(first), "home")
+  expect_true_summary(edge().passing_frame_types(first).passing_frame_types(even_types), "home")
 }
