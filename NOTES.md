@@ -1,14 +1,7 @@
 # Notes
 
 ## Open questions about the spec
-- **Should listing IPv4 (0800) or IPv6 (86dd) as a type to pass be an error?** Any two-byte number
-  may be listed, and a listed type is to be accepted unchanged. For these two, that would let a
-  customer's marks through without the marked call, and damaged headers too, against rules 2, 3, 5,
-  8 and 9. The rules win. The call takes the list and its other types are passed, but an IP frame is
-  still checked and rewritten. That's so on a trusted port too, since the list is the same for all.
-- **Should MPLS (8847, 8848) or PPPoE (8864) be kept off the list?** Either can carry a marked IP
-  packet. They're passed if they're listed, and what they carry counts as payload, as a tunnel's
-  inner header does. The package can't know every type that wraps a packet. README.md warns of it.
+None.
 
 ## Rules that must always hold
 1. The two congestion-notification bits of a byte are never altered.
@@ -26,6 +19,8 @@
 10. A damaged IPv4 header is never made to look sound.
 11. A frame that's accepted with no mark doesn't change at all.
 12. A frame whose type isn't listed gets the answer that it would with no types listed.
+13. A summary, and its text, show exactly the frame types that the port passes because they're
+    listed.
 
 ## Other rules
 - The marked call refuses a mapped port. To honor that customer, list the port as untrusted, and
@@ -59,12 +54,17 @@
 - A frame may have any number of VLAN tags (8100, 88a8 and 9100), in any order. They stay as they
   are, priority bits included.
 - A frame whose last type is ARP (0806), or is listed, is accepted unchanged, whatever follows that
-  type, and has no mark. Listing IPv4, IPv6 or a VLAN tag's type has no effect.
+  type, and has no mark. Listing IPv4, IPv6, ARP or a VLAN tag's type has no effect on any port, and
+  isn't an error.
+- MPLS and PPPoE may be listed. What they carry is payload, and keeps its mark.
 - A new table has no types listed. The list applies to every port, and its order and repeats don't
   matter. Listing leaves the table that it's given as it was, and a second call adds to the first.
   So a port has the list of the table that it was found in.
 - The list lasts through the marked call, and honored ports stay honored when types are listed.
-  Summaries don't show the list.
+- A summary's last line gives the listed types as four lower-case hex digits, in rising order. Two
+  or more in a row are joined. If no listed type has an effect, there's no such line.
+- Honoring ports one at a time, each call replacing the table, takes at most twice as long with a
+  list as with none.
 - Refusals are the same on every kind of port, and the first of these that applies is given:
   1. The port is unknown.
   2. Cut short: a frame ends before its last type is complete.

@@ -86,18 +86,25 @@ bundled = table.passing_frame_types([0x8809, 0x88cc])  // LACP and LLDP
 ```
 Every port of the table that this returns accepts those types as it does ARP: unchanged, with no
 mark, and behind any VLAN tags. The first table stays as it was, so find your ports in the new one.
-A second call adds to the list.
+A second call adds to the list. Each port's summary then ends with the types that it passes because
+they're listed, with consecutive ones joined into a run, such as `8847-8848`:
 
-Each port has a copy of the list, which takes 4 bytes for each run of consecutive types, in whatever
-order you give them. Once a list has had more than 2,048 runs, it takes up to 8 KB on each port. No
+    home (untrusted)
+      unchanged: 0
+      to 0: 1-63
+      also passes frame types: 8809, 88cc
+
+Each port has a copy of the list, which takes 4 bytes for each run on that line, in whatever order
+you give the types. Once a list has had more than 2,048 runs, it takes up to 8 KB on each port. No
 list takes more.
 
 **Listing IPv4 (0800) or IPv6 (86dd) has no effect.** Those frames are still checked and rewritten,
-because only the marked call may honor a customer's marks. Nor has listing a VLAN tag's type.
+because only the marked call may honor a customer's marks. Nor has listing ARP (0806) or a VLAN
+tag's type, and a summary shows none of these six.
 
 **Nothing inside a listed frame is looked at.** If you list a type that can carry a packet, such as
-MPLS or PPPoE, that packet keeps its customer's mark. Summaries don't show the list, and banning the
-marked call doesn't ban it, so review it with the table.
+MPLS or PPPoE, that packet keeps its customer's mark. Banning the marked call doesn't ban the list,
+so review the last line of the summaries.
 
 ## Calls
 | Call | What it does |
@@ -109,7 +116,7 @@ marked call doesn't ban it, so review it with the table.
 | `table.rewrite_packet(name, edit bytes)`, `port.rewrite_packet(edit bytes)` | Rewrites an IPv4 or IPv6 packet in place. Returns a `Remarking`, with the `version` (`:ipv4` or `:ipv6`), the mark that `arrived` and the one that `leaves`. |
 | `table.rewrite_frame(name, edit bytes)`, `port.rewrite_frame(edit bytes)` | The same for an Ethernet frame. Returns none for ARP or a listed type, which is accepted unchanged. |
 | `table.passing_frame_types(types)` | Returns a table whose ports also pass these frame types, as they do ARP. |
-| `table.summaries()`, `port.summary()` | Gives the output for each of the 64 marks, as an array and as text. A summary's `allowed_marks()` are those that can leave the port. |
+| `table.summaries()`, `port.summary()` | Gives the output for each of the 64 marks, as an array and as text. A summary's `allowed_marks()` are those that can leave the port, and its `passed_types` are the listed frame types, each run a `TypeRun` with a `first` and a `last`. |
 | `mark_of(byte)`, `congestion_of(byte)`, `with_mark(byte, mark)` | Take a byte apart, and put it together. |
 
 A `Mark` is 0 to 63, and `Mark.of(n)` checks a number from outside. `rewrite` sees only the one
@@ -174,17 +181,20 @@ their terms, and proved.stet follows a packet and a frame from a table's rows to
   first that does. Then no byte changes, so a damaged header is never made to look sound.
 
 These hold for every list of frame types.
-- A new table lists none. Listing adds just the given types, on every port, and changes no port's
-  trust, honoring or summary. The marked call keeps the list.
+- A new table lists none. Listing adds just the given types, less the six that have no effect, on
+  every port. It changes no port's trust or honoring, and nothing else in a summary. The marked call
+  keeps the list.
+- A summary's `passed_types` are exactly the types that its port accepts and would refuse with no
+  list. Their runs rise, and are as long as they can be.
 - A frame whose last type is IPv4 or IPv6 is checked and rewritten, whatever is listed.
 - Listing some types doesn't change what happens to a frame of any other type.
 
 ## Where the proofs stop
 - They take the table as it's written, so they can't tell that a customer was listed as `:trusted`.
 - **They don't cover an IP packet inside a listed frame or a tunnel.** It keeps its customer's mark,
-  even on an untrusted port, and whatever the port's summary says. MPLS and PPPoE can carry one. So
-  can another kind of VLAN tag, such as 9200, or a frame that has a length in place of its type, as
-  when you list 0026 for spanning tree.
+  even on an untrusted port, and whatever the port's summary says about marks. MPLS and PPPoE can
+  carry one. So can another kind of VLAN tag, such as 9200, or a frame that has a length in place of
+  its type, as when you list 0026 for spanning tree.
 - They cover the calls that the package has today. A new function could pass them all and still let
   a customer's marks through, by making a port `:trusted` or returning a byte that it hadn't passed
   to `rewrite`. It could also keep a `Waiver` in a constant. That's the private record that an
@@ -202,6 +212,9 @@ No rule relies on a check at run time, apart from the validation of tables and o
 ## What's only tested
 - A summary's text, including that no mark appears twice. tests/summary_text.tests reads it back for
   every mark with every output, every range of marks, and generated summaries.
+  tests/summary_types.tests compares its last line with the frames that get through the port.
+- What a list costs. tests/list_costs.tests counts the bytes that are allocated to list generated
+  types, and to honor ports one at a time. test/many_ports.stet times the honoring.
 - That a port's name can't add a line or a terminal code to a summary, a problem or a failure.
   tests/port_names.tests reads generated names back from each. Two names can still look alike, as
   when one has a zero-width space.

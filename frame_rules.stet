@@ -8,6 +8,7 @@ pub spec fn packet_start(frame: [u8]) -> Int { end_of_types(frame, 12) }
 
 spec fn end_of_types(frame: [u8], type_at: Int) -> Int {
   claim result >= type_at + 2
+  claim result > frame.size or word_at(frame, result - 2) is not 0x8100 | 0x88a8 | 0x9100
   decreases max(frame.size - type_at, 0)
 
   is_tag = type_at + 2 <= frame.size and word_at(frame, type_at) is 0x8100 | 0x88a8 | 0x9100
@@ -18,7 +19,11 @@ pub spec fn last_type_in(frame: [u8]) -> u16 { u16(word_at(frame, packet_start(f
 
 pub spec fn packet_in(frame: [u8]) -> [u8] { frame[min(packet_start(frame), frame.size)..] }
 
-// Whether `passing_frame_types` was given this type.
+pub spec fn listing_has_effect(ether_type: u16) -> Bool {
+  ether_type is not 0x0800 | 0x0806 | 0x8100 | 0x86dd | 0x88a8 | 0x9100
+}
+
+// Whether `passing_frame_types` was given this type, and that had an effect.
 pub spec fn Port.lists(self, ether_type: u16) -> Bool { @listed_types.has(ether_type) }
 
 pub spec fn Port.lists_nothing(self) -> Bool {

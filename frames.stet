@@ -8,6 +8,11 @@ const vlan_tag_size = 4
 
 fn begins_vlan_tag(ether_type: u16) -> Bool { ether_type is 0x8100 | 0x88a8 | 0x9100 }
 
+// IPv4, IPv6, ARP and VLAN tags are handled the same way whatever is listed.
+fn is_built_in(ether_type: u16) -> Bool {
+  ether_type is 0x0800 | 0x86dd | 0x0806 or begins_vlan_tag(ether_type)
+}
+
 // Rewrites, in place, a frame from the named port. Returns none for ARP or a listed type, which
 // has no mark.
 pub fn TrustTable.rewrite_frame(self, name: Str, edit frame: [u8]) -> Remarking?

@@ -16,7 +16,7 @@ pub fn TrustTable.passing_frame_types(take self, ether_types: [u16]) -> TrustTab
   }
 
   var listed_types = take @listed_types
-  listed_types.extend(ether_types)
+  listed_types.extend(ether_types.filter(ether_type => not is_built_in(ether_type)))
 
   // A copy has none of the spare room that the set gained as it grew.
   var ports = take @ports
@@ -25,13 +25,14 @@ pub fn TrustTable.passing_frame_types(take self, ether_types: [u16]) -> TrustTab
   TrustTable { ports, listed_types }
 }
 
-// This port lists these types as well as the other's, and is otherwise the same.
+// This port also lists those of these types that have an effect, and is otherwise the same.
 pub spec fn Port.adds_only(self, before: Port, added: [u16]) -> Bool {
   @name == before.name
     and @trust == before.trust
     and @is_honored == before.is_honored
     and @outputs == before.outputs
     and every ether_type: u16 {
-      @lists(ether_type) == (before.lists(ether_type) or added.has(ether_type))
+      @lists(ether_type)
+        == (before.lists(ether_type) or (added.has(ether_type) and listing_has_effect(ether_type)))
     }
 }

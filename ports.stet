@@ -26,8 +26,8 @@ pub type Port {
   // The outgoing mark for each incoming one, so that a rewrite is one lookup on any port.
   outputs: [Mark; mark_count],
   waiver: Waiver? = none,
-  // The frame types given to `passing_frame_types`. Each port has a copy, because a table that
-  // shared one Frozen set couldn't be a user's constant.
+  // The frame types that are passed because they're listed. Each port has a copy, because a table
+  // that shared one Frozen set couldn't be a user's constant.
   listed_types: TypeSet = TypeSet.empty(),
 }
   claim @trust.is_sound()
@@ -36,6 +36,9 @@ pub type Port {
   claim if @is_honored { @waiver is some(waiver) and waiver.port == @name }
   claim every mark: Mark {
     if @is_honored { @outputs[mark] == mark } else { @trust.sends(mark, @outputs[mark]) }
+  }
+  claim every ether_type: u16 {
+    if @listed_types.has(ether_type) { listing_has_effect(ether_type) }
   }
 
 // Every text shows a port's name through this. Any text can be a name, and a line break or a

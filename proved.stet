@@ -1,7 +1,7 @@
 // The package's promises, proved of the calls that a user makes. They're worded apart from the
 // code's own definitions, so a byte's mark is `byte / 4` here, and its congestion bits `byte % 4`.
 
-import ./remarker { PortSetting, Refusal, Remarking, Summary, Trust, TrustTable, UnknownPort }
+import ./remarker { Port, PortSetting, Refusal, Remarking, Summary, Trust, TrustTable, UnknownPort }
 
 pub proof fn congestion_bits_are_never_altered(table: TrustTable, name: Text, byte: u8) {
   require table.port(name) is not none
@@ -300,6 +300,7 @@ pub fn send_unlisted_frame(
   table.passing_frame_types(listed).rewrite_frame(name, edit frame)
 }
 
+// Apart from the types that they show, the summaries stay as they were.
 pub proof fn listing_keeps_bytes_and_summaries(
   table: TrustTable,
   listed: [u16],
@@ -308,6 +309,51 @@ pub proof fn listing_keeps_bytes_and_summaries(
 ) {
   require table.port(name) is not none
 
+  spec before = table.summaries()
+  spec after = table.passing_frame_types(listed).summaries()
+
   claim table.passing_frame_types(listed).rewrite(name, byte) == table.rewrite(name, byte)
-  claim table.passing_frame_types(listed).summaries() == table.summaries()
+  claim after.size == before.size
+  claim every at, summary in before {
+    summary == Summary { ..after[at], passed_types: summary.passed_types }
+  }
+}
+
+// However a port was made, its summary shows a frame's type just when the port accepts that frame
+// and a port with no list would refuse it.
+pub proof fn a_summary_hides_no_way_in(port: Port, frame: [u8]) {
+  require remarker.packet_start(frame) <= frame.size
+
+  claim shows(port.summary(), remarker.last_type_in(frame))
+    == (port.frame_refusal(frame) is none and remarker.frame_refusal(frame) is not none)
+}
+
+// Follows two lists from the calls that gave them to the summaries that an engineer reviews.
+pub fn summaries_with_types_listed(
+  settings: [PortSetting],
+  first: [u16],
+  premium: [Text],
+  second: [u16],
+) -> List<Summary> {
+  claim succeeds == (remarker.is_valid(settings) and can_honor(settings, premium))
+  claim if succeeds { result.size == settings.size }
+  claim if succeeds {
+    every summary in result {
+      every ether_type: u16 {
+        shows(summary, ether_type)
+          == ((first.has(ether_type) or second.has(ether_type))
+            and ether_type is not 0x0800 | 0x0806 | 0x8100 | 0x86dd | 0x88a8 | 0x9100)
+      }
+    }
+  }
+
+  TrustTable.new(settings)
+    .passing_frame_types(first)
+    .honoring_customer_marks(premium)
+    .passing_frame_types(second)
+    .summaries()
+}
+
+spec fn shows(summary: Summary, ether_type: u16) -> Bool {
+  any run in summary.passed_types { run.first <= ether_type <= run.last }
 }

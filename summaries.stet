@@ -1,11 +1,18 @@
-// What each port would do to every possible mark, for an engineer to review.
+// What each port would do to every possible mark, and which listed frame types it passes, for an
+// engineer to review.
 
 part of remarker
 
 pub type Treatment = trusted | untrusted | mapped | honored
 
-// A packet that arrives with mark m leaves with `outputs[m]`.
-pub data Summary { port: Text, treatment: Treatment, outputs: [Mark; mark_count] }
+pub data Summary {
+  port: Text,
+  treatment: Treatment,
+  // A packet that arrives with mark m leaves with `outputs[m]`.
+  outputs: [Mark; mark_count],
+  // The frame types that the port passes because they're listed, in rising order.
+  passed_types: List<TypeRun> = [],
+}
 
 // Summarizes each port, in the order that they were listed.
 pub fn TrustTable.summaries(self) -> List<Summary> {
@@ -25,13 +32,19 @@ pub fn Port.summary(self) -> Summary {
     :honored => @is_honored
   }
 
+  claim every ether_type: u16 {
+    runs_have(result.passed_types, ether_type) == @lists(ether_type)
+  }
+
+  claim are_tidy(result.passed_types)
+
   treatment: Treatment = match @trust {
     :trusted => :trusted
     :untrusted => if @is_honored { :honored } else { :untrusted }
     :mapped(_) => :mapped
   }
 
-  Summary { port: @name, treatment, outputs: @outputs }
+  Summary { port: @name, treatment, outputs: @outputs, passed_types: @listed_types.runs() }
 }
 
 // Returns the marks that can leave the port, in rising order.
@@ -85,8 +98,17 @@ Summary is Shown {
       text.add("\n  {heading}: {as_ranges(line.marks)}")
     }
 
+    if not @passed_types.is_empty() {
+      text.add("\n  also passes frame types: {@passed_types.map(as_hex).join(", ")}")
+    }
+
     text
   }
+}
+
+// Writes a run as in "8809" or "8847-8848".
+fn as_hex(run: TypeRun) -> Text {
+  if run.first == run.last { run.first.hex(4) } else { "{run.first.hex(4)}-{run.last.hex(4)}" }
 }
 
 // Writes marks that are in rising order as in "1-9, 11, 47-63".

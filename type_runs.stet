@@ -3,14 +3,14 @@
 part of remarker
 
 // The frame types from `first` to `last`, both included.
-data TypeRun { first: u16, last: u16 }
+pub data TypeRun { first: u16, last: u16 }
 
-spec fn runs_have(runs: [TypeRun], ether_type: Int) -> Bool {
+pub spec fn runs_have(runs: [TypeRun], ether_type: Int) -> Bool {
   any run in runs { run.first <= ether_type <= run.last }
 }
 
 // The runs rise, and none is empty or could be joined to another.
-spec fn are_tidy(runs: [TypeRun]) -> Bool {
+pub spec fn are_tidy(runs: [TypeRun]) -> Bool {
   every at, run in runs {
     run.first <= run.last and every earlier in 0..at { runs[earlier].last + 1 < run.first }
   }

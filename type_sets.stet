@@ -24,6 +24,16 @@ fn TypeSet.has(self, ether_type: u16) -> Bool {
   }
 }
 
+fn TypeSet.runs(self) -> List<TypeRun> {
+  claim are_tidy(result)
+  claim every ether_type: u16 { runs_have(result, ether_type) == @has(ether_type) }
+
+  match self {
+    :few(few) => few.runs
+    :scattered(bits) => bits.runs()
+  }
+}
+
 fn TypeSet.extend(edit self, ether_types: [u16]) {
   claim every other: u16 {
     @has(other) == (ether_types.has(other) or (old self).has(other))
@@ -66,6 +76,21 @@ fn FewRuns.has(self, ether_type: u16) -> Bool {
 
 fn TypeBits.has(self, ether_type: u16) -> Bool {
   @bits.get(ether_type / 8) is some(byte) and (byte >> (ether_type % 8)) % 2 == 1
+}
+
+fn TypeBits.runs(self) -> List<TypeRun> {
+  claim are_tidy(result)
+  claim every ether_type: u16 { runs_have(result, ether_type) == @has(ether_type) }
+
+  var runs = List<TypeRun>()
+  for n in 0..type_count {
+    invariant are_tidy(runs) and every run in runs { run.last < n }
+    invariant every other: u16 { runs_have(runs, other) == (other < n and @has(other)) }
+
+    if @has(u16(n)) { add_run(edit runs, run_of(u16(n))) }
+  }
+
+  runs
 }
 
 fn TypeBits.add(edit self, ether_type: u16) {

@@ -27,9 +27,10 @@ fn cost_for_each_port(listed: [u16]) -> Int {
     - (cost_of_listing(two, []) - cost_of_listing(one, []))
 }
 
-// README.md's bound, which is 4 bytes for each run and never more than 8 KB.
+// README.md's bound, which is 4 bytes for each run that a summary shows, and never more than 8 KB.
 fn bound_for(listed: [u16]) -> Int {
-  types = Set.of(listed.map(ether_type => Int(ether_type)))
+  without_effect = Set.of([0x0800, 0x0806, 0x8100, 0x86dd, 0x88a8, 0x9100])
+  types = Set.of(listed.map(ether_type => Int(ether_type))).difference(without_effect)
   run_count = types.count(ether_type => not types.has(ether_type - 1))
   min(4 * run_count, 8192)
 }

@@ -1,4 +1,5 @@
-import remarker { PortSetting, Refusal, Remarking, Rule, Translation, TrustTable, UnknownPort }
+import remarker { PortSetting, Refusal, Remarking, Rule, Summary, Translation, TrustTable }
+import remarker { TypeRun, UnknownPort }
 import ./samples { bleached_ping, expect_refusal, expect_rewrite, frame_of, ipv6, odd_types, ping }
 
 const names: List<Text> = ["uplink", "home", "shop"]
@@ -75,7 +76,12 @@ test "listing and honoring keep each other, in either order" {
   expect_passed(table, "home", "8809 0101")
   told = Remarking { version: :ipv4, arrived: 46, leaves: 46 }
   expect_rewrite(table, "home", "0800 {ping}", "0800 {ping}", told)
-  expect table.summaries() == honored.summaries()
+  passed_types: List<TypeRun> = [
+    TypeRun { first: 0x8809, last: 0x8809 },
+    TypeRun { first: 0x88cc, last: 0x88cc },
+  ]
+  expect table.summaries()
+    == honored.summaries().map(summary => Summary { ..summary, passed_types })
 }
 
 test "listing IP or a VLAN tag lets no customer's mark through, and the rest of the list counts" {

@@ -130,6 +130,11 @@ test "a long name is shown in full" {
 test "the text reads back whatever the port is named" (summary: Summary) {
   text = "{summary}"
   expect text.lines()[0].ends_with(" ({summary.treatment.name})")
-  expect read_outputs(text) == summary.outputs.map(mark => Int(mark))
+
+  // tests/summary_types.tests reads the last line, if the summary has frame types.
+  (about_marks, about_types) = text.cut_text("\n  also passes frame types: ")
+  expect (about_types is none) == summary.passed_types.is_empty()
+  if about_types is some(runs) { expect not runs.contains("\n") }
+  expect read_outputs(about_marks) == summary.outputs.map(mark => Int(mark))
   for char in text.chars { expect char == '\n' or not char.is_unsafe_to_print() }
 }
