@@ -25,6 +25,45 @@ test "a port's name can't hide why the marked call was refused" {
   expect refusal == `port shop\u{1b}[8m is mapped, so its marks can't be honored as sent`
 }
 
+fn refusal_of(settings: [PortSetting]) -> Text? {
+  _ = TrustTable.new(settings) catch e { return "{e}" }
+  none
+}
+
+test "a port's name can't pose as another problem" {
+  rules = [Rule { from: 46, to: 34 }]
+  expect refusal_of([mapped_port("shop is listed more than once; port uplink", rules)])
+    == `port "shop is listed more than once; port uplink" can output mark 34, `
+      + "so it has to map 34 to itself"
+
+  shop = mapped_port("shop", [])
+  expect refusal_of([shop, shop, mapped_port("uplink", rules)])
+    == "port shop is listed more than once; "
+      + "port uplink can output mark 34, so it has to map 34 to itself"
+}
+
+fn heading_of(name: Str) -> Text {
+  table = TrustTable.new([PortSetting { name, trust: :trusted }])
+  "{table.summaries()[0]}".lines()[0]
+}
+
+test heading_of {
+  "  to 0: 1-63"     => `"  to 0: 1-63" (trusted)`
+  `a"b`              => `"a\u{22}b" (trusted)`
+  "café"             => `"café" (trusted)`
+  "xe-1/0/0:2.100_b" => "xe-1/0/0:2.100_b (trusted)"
+  ""                 => `"" (trusted)`
+}
+
+test "a space in a name can be seen in a failure" {
+  table =
+    TrustTable.new([PortSetting { name: "home", trust: :untrusted }, mapped_port("the shop", [])])
+  unknown = "{table.rewrite("home ", 0xb8)}" catch e { "{e}" }
+  expect unknown == `port "home " isn't in the table`
+  mapped = "{table.honoring_customer_marks(["the shop"]).summaries()[0]}" catch e { "{e}" }
+  expect mapped == `port "the shop" is mapped, so its marks can't be honored as sent`
+}
+
 // Returns every kind of text that the package writes about a port with this name.
 fn texts_about(name: Str) -> List<Text> {
   unstable = mapped_port(name, [Rule { from: 46, to: 34 }])
