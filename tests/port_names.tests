@@ -102,14 +102,26 @@ fn unescaped(text: Str) -> Text {
   result
 }
 
-// A name is drawn in pieces, so that it often has a line break or something like an escape.
-type Piece = text(Text) | char(Char) | line_break | backslash | u_brace | x_brace | digits_brace
+// A name is drawn in pieces, so that it often has a quote, a line break or something like an
+// escape.
+type Piece =
+  | text(Text)
+  | char(Char)
+  | plain
+  | quote
+  | line_break
+  | backslash
+  | u_brace
+  | x_brace
+  | digits_brace
 
 fn name_of(pieces: [Piece]) -> Text {
   pieces
     .map(piece => match piece {
       :text(text) => text
       :char(char) => "{char}"
+      :plain => "ge-0/1"
+      :quote => `"`
       :line_break => "\n"
       :backslash => "\\"
       :u_brace => `u{`
@@ -119,13 +131,53 @@ fn name_of(pieces: [Piece]) -> Text {
     .join("")
 }
 
-test "every text is safe to print, and tells the exact name" (pieces: List<Piece>) {
-  name = name_of(pieces)
+const plain_bytes = "abcdefghijklmnopqrstuvwxyzABCDEFGHIJKLMNOPQRSTUVWXYZ0123456789-_./:"
+
+// Reads the name that a text begins with, knowing only the rule. Returns it and what follows it.
+fn read_name(text: Str) -> (Text, Text) {
+  if text.strip_prefix(`"`) is some(quoted) {
+    (inside, rest) = quoted.cut('"')
+    expect inside.is_empty() or inside.bytes.any(byte => not plain_bytes.has(byte))
+    return (unescaped(inside), rest else panic("the quote isn't closed"))
+  }
+
+  size = text.bytes.find_where(byte => not plain_bytes.has(byte)) else text.size
+  expect size > 0
+  (text[..size], text[size..])
+}
+
+// Wherever a text has a name, a reader gets this very name, and the words around it are as usual.
+fn expect_readable(name: Str) {
   texts = texts_about(name)
   expect texts.size == 8
   for at, plain in texts_about("NAME") {
     expect texts[at].count("\n") == plain.count("\n")
     for char in texts[at].chars { expect char == '\n' or not char.is_unsafe_to_print() }
-    expect unescaped(texts[at]) == plain.replace("NAME", name)
+
+    var unread = copy texts[at]
+    for position, words in plain.split_text("NAME").list() {
+      if position > 0 {
+        (found, rest) = read_name(unread)
+        expect found == name
+        unread = rest
+      }
+
+      unread = copy (unread.strip_prefix(words) else panic("'{words}' should come next"))
+    }
+
+    expect unread == ""
+  }
+}
+
+test "every text is safe to print, and shows the exact name and where it ends" (
+  pieces: List<Piece>,
+) {
+  expect_readable(name_of(pieces))
+}
+
+test "so it is for every ASCII character, alone or in a plain name" {
+  for code in 0..128 {
+    char = Char(u8(code))
+    for name in ["{char}", "{char}a", "a{char}", "a{char}b"] { expect_readable(name) }
   }
 }
