@@ -21,6 +21,7 @@ None.
 12. A frame whose type isn't listed gets the answer that it would with no types listed.
 13. A summary, and its text, show exactly the frame types that the port passes because they're
     listed.
+14. A reader can always tell where a port's name starts and ends.
 
 ## Other rules
 - The marked call refuses a mapped port. To honor that customer, list the port as untrusted, and
@@ -29,10 +30,9 @@ None.
   give it a translation that maps each mark to itself.
 - Port names are compared exactly, so case and spaces matter. Any text can be a name, even one that
   looks like another in the summaries.
-- The text of a summary, a problem or a failure writes a name's control characters, line breaks and
-  direction marks as escapes, such as `\u{a}`, so that a name can't forge or hide a line. A
-  backslash is escaped only where it would look like the start of an escape. The `port` and `name`
-  fields have the exact name.
+- In a quoted name, control characters, line breaks, direction marks and double quotes are written
+  as escapes, such as `\u{a}`. A backslash is escaped only where it would look like the start of an
+  escape, so the next double quote always ends the name, even after a backslash.
 - A table may be empty, and so may a translation's rules.
 - A port that's listed twice is refused even if its rows agree. A rule that's repeated is accepted.
 - Problems are listed in the order of the rows, and by rising mark within a row, after a repeated

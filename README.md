@@ -38,6 +38,18 @@ The shop's summary reads:
 
 demo/main.stet is a longer example. Build it with `stet build demo/main.stet -o tmp/demo`.
 
+## Port names
+Any text can name a port. A summary, a problem or a failure writes a name as it is if it's one or
+more ASCII letters, digits and `-_./:`. Any other goes between double quotes, with an escape for
+each control character, and `\u{22}` for a double quote:
+
+    port ge-0/0/1 isn't in the table
+    port "home " isn't in the table
+    port "home\u{d}" isn't in the table
+
+The `port` and `name` fields have the exact name. **Two quoted names can still look alike,** as when
+one has a zero-width space, or a letter from another alphabet.
+
 ## Frames and packets
 ```stet
 import edge/remarker { TrustTable }
@@ -215,9 +227,9 @@ No rule relies on a check at run time, apart from the validation of tables and o
   tests/summary_types.tests compares its last line with the frames that get through the port.
 - What a list costs. tests/list_costs.tests counts the bytes that are allocated to list generated
   types, and to honor ports one at a time. test/many_ports.stet times the honoring.
-- That a port's name can't add a line or a terminal code to a summary, a problem or a failure.
-  tests/port_names.tests reads generated names back from each. Two names can still look alike, as
-  when one has a zero-width space.
+- That a reader can tell where a port's name starts and ends in a summary, a problem or a failure,
+  and that it can't add a line or a terminal code. tests/port_names.tests reads generated names back
+  from each.
 - That a translation's `otherwise` is best effort unless you set it.
 - The order of a bad table's problems, and that a row reports each just once. tests/model.tests
   compares them with a plain model.
