@@ -57,3 +57,34 @@ write_program ''
 expect_output 03
 write_program 'table.ports["studio"].is_honored = true'
 expect_refusal 'private'
+
+# Operators copy their ban from README.md, so this takes the one that it gives for every copy.
+every_copy_ban=$(sed -n '/every copy/,$ s/^      \(nobody may use .*\)/\1/p' "$package/README.md")
+[ -n "$every_copy_ban" ] || { echo "README.md shows no ban for every copy"; exit 1; }
+
+cp without_limits package.stet
+stet add "$package" other/remarker > add.log
+cp package.stet without_limits
+
+# Writes a program that has a table from each of two copies, and runs the given line.
+write_two_copies() {
+  cat > src/main.stet <<END
+import edge/remarker as edge
+import other/remarker as other
+
+fn main() {
+  var first = edge.TrustTable.new([edge.PortSetting { name: "home", trust: :untrusted }])
+  var second = other.TrustTable.new([other.PortSetting { name: "home", trust: :untrusted }])
+  $1
+  Console.print("{first.rewrite("home", 0xbb).hex(2)} {second.rewrite("home", 0xbb).hex(2)}")
+}
+END
+}
+
+set_limit "$every_copy_ban"
+write_two_copies 'first = first.honoring_customer_marks(["home"])'
+expect_refusal 'refuses edge/remarker/remarker.TrustTable.honoring_customer_marks'
+write_two_copies 'second = second.honoring_customer_marks(["home"])'
+expect_refusal 'refuses other/remarker/remarker.TrustTable.honoring_customer_marks'
+write_two_copies ''
+expect_output '03 03'
