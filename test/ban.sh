@@ -88,3 +88,51 @@ write_two_copies 'second = second.honoring_customer_marks(["home"])'
 expect_refusal 'refuses other/remarker/remarker.TrustTable.honoring_customer_marks'
 write_two_copies ''
 expect_output '03 03'
+
+# Allowing one copy's call leaves the other's banned.
+echo "  only src/main may use $marked_call" >> package.stet
+write_two_copies 'first = first.honoring_customer_marks(["home"])'
+expect_output 'bb 03'
+write_two_copies 'second = second.honoring_customer_marks(["home"])'
+expect_refusal 'refuses other/remarker/remarker.TrustTable.honoring_customer_marks'
+
+# The ban also covers a copy that another package calls, even one that's been granted the call.
+mkdir reseller
+cd reseller
+head -n 1 "$package/package.stet" > package.stet
+stet add "$package" other/remarker > add.log
+cat > reseller.stet <<'END'
+pub module
+
+import other/remarker { PortSetting, TrustTable }
+
+pub fn voice_byte() -> u8 uses TrustTable.honoring_customer_marks {
+  home = PortSetting { name: "home", trust: :untrusted }
+  TrustTable.new([home]).honoring_customer_marks(["home"]).rewrite("home", 0xbb) catch _ { 0 }
+}
+END
+cd ..
+cp without_limits package.stet
+stet add ./reseller acme/reseller > add.log
+awk '{ print } /^package acme\/reseller/ {
+  print "  may use remarker.TrustTable.honoring_customer_marks"
+}' package.stet > without_limits
+cat > src/main.stet <<'END'
+import acme/reseller
+
+fn main() { Console.print("{reseller.voice_byte().hex(2)}") }
+END
+set_limit "nobody may use $marked_call"
+expect_output bb
+set_limit "$every_copy_ban"
+expect_refusal 'refuses other/remarker/remarker.TrustTable.honoring_customer_marks'
+
+# As README.md warns, it refuses other opt-outs too, unless a line names them.
+cat > src/main.stet <<'END'
+import system
+
+fn main() { Console.print("{system.any_path("ports.csv")}") }
+END
+expect_refusal 'refuses std/system.any_path'
+echo '  only src/main may use system.any_path' >> package.stet
+expect_output ports.csv
