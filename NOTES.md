@@ -9,8 +9,8 @@ None.
 3. Every output mark is one that the port's table allows. An untrusted port allows best effort
    alone, and a trusted or honored one allows every mark.
 4. Rewriting an already rewritten byte on the same port changes nothing.
-5. The marked call changes only the ports that it names, and an operator can ban it. No other call
-   can honor a port.
+5. The marked call changes only the ports that it names, and an operator can ban it, in every copy
+   of the package. No other call can honor a port.
 6. A table is refused exactly when something is wrong with it.
 7. A summary, and its text, show what the port really does to each of the 64 marks.
 8. Rewriting never damages a packet or a frame. Nothing changes but the six mark bits and the IPv4

@@ -153,8 +153,22 @@ It's an opt-out. To ban it, put this in your program's package.stet:
     limits
       nobody may use edge/remarker.TrustTable.honoring_customer_marks
 
-To allow it in one module, write `only src/premium` in place of `nobody`. A ban doesn't stop anyone
-from listing a port as `:trusted`, or mapping each mark to itself, so review the table too.
+To allow it in one module, write `only src/premium` in place of `nobody`.
+
+**That line covers one copy of the package,** the one that was added as `edge/remarker`. A program
+that adds it again under another name can still make the call through that one.
+This ban covers every copy:
+
+    limits
+      nobody may use other opt-outs
+
+It also refuses every other opt-out that no line names, from Stet's libraries or any package, such
+as `system.any_path`. Stet exempts only a few that ordinary programs need. To allow one, give it a
+line of its own, such as `only src/main may use system.any_path`. In the same way, an `only` line
+for one copy's marked call allows that one, and the other copies stay banned.
+
+No ban stops anyone from listing a port as `:trusted`, or mapping each mark to itself, so review the
+table too.
 
 ## What's proved
 Here, the *marked call* is `honoring_customer_marks`, and a frame's *last type* is the one after any
@@ -237,6 +251,7 @@ No rule relies on a check at run time, apart from the validation of tables and o
 - The wording of each problem, and of `InvalidTable`, `UnknownPort`, `MappedPort` and `Refusal`.
 - That a renewed checksum is the very one that RFC 791's steps give. tests/packet_model.tests
   compares packets and frames with a model that takes those steps.
-- That the marked call can be banned, which test/ban.sh tries in a program of its own.
+- That the marked call can be banned, in one copy of the package or in every copy. test/ban.sh tries
+  both bans in a program of its own.
 - That the package offers the marked call under no other name. test/no_way_round.sh checks that, and
   that a function which honors a port by hand is refused.
