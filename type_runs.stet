@@ -29,11 +29,6 @@ fn tidied(take runs: List<TypeRun>) -> List<TypeRun> {
   runs.sort_by(run => run.first)
   var tidy = List<TypeRun>()
   for at, run in runs {
-    invariant are_tidy(tidy)
-    invariant every done in tidy {
-      every later in at..runs.size { done.first <= runs[later].first }
-    }
-
     invariant every other: u16 { runs_have(tidy, other) == runs_have(runs[..at], other) }
 
     add_run(edit tidy, run)

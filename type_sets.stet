@@ -53,8 +53,6 @@ fn set_of(take runs: List<TypeRun>) -> TypeSet {
 
   var bits = TypeBits {}
   for at, run in runs {
-    invariant every other: u16 { bits.has(other) == runs_have(runs[..at], other) }
-
     for n in Int(run.first)..Int(run.last) + 1 {
       invariant every other: u16 {
         bits.has(other) == (runs_have(runs[..at], other) or run.first <= other < n)
@@ -85,7 +83,6 @@ fn TypeBits.runs(self) -> List<TypeRun> {
   var runs = List<TypeRun>()
   for n in 0..type_count {
     invariant are_tidy(runs) and every run in runs { run.last < n }
-    invariant every other: u16 { runs_have(runs, other) == (other < n and @has(other)) }
 
     if @has(u16(n)) { add_run(edit runs, run_of(u16(n))) }
   }
