@@ -108,7 +108,7 @@ they're listed, with consecutive ones joined into a run, such as `8847-8848`:
 
 Each port has a copy of the list, which takes 4 bytes for each run on that line, in whatever order
 you give the types. Once a list has had more than 2,048 runs, it takes up to 8 KB on each port. No
-list takes more.
+list takes more. Summaries are apart from that: each one that you keep takes 4 bytes for every run.
 
 **Listing IPv4 (0800) or IPv6 (86dd) has no effect.** Those frames are still checked and rewritten,
 because only the marked call may honor a customer's marks. Nor has listing ARP (0806) or a VLAN
@@ -156,8 +156,8 @@ It's an opt-out. To ban it, put this in your program's package.stet:
 To allow it in one module, write `only src/premium` in place of `nobody`.
 
 **That line covers one copy of the package,** the one that was added as `edge/remarker`. A program
-that adds it again under another name can still make the call through that one.
-This ban covers every copy:
+that adds it again under another name can still make the call through that one. This ban covers
+every copy:
 
     limits
       nobody may use other opt-outs

@@ -42,6 +42,9 @@ untrusted, M is a frame's addresses, and A is README.md's IPv4 header with mark 
 ## 2027-01-07, second review, at 5f50d6a
 **Two bugs were found, one in time and one in memory.** No answer was wrong.
 
+Both have since been fixed, and the owner has decided the gaps of both reviews. Summaries show the
+list, odd names are quoted, and README.md has a ban for every copy. The rest stay as they are.
+
 ### Bugs
 Both were seen in a program that adds the package, built with `stet build`. Every port is untrusted,
 and port `i` is named `ge-0/0/{i}`.
