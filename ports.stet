@@ -37,9 +37,7 @@ pub type Port {
   claim every mark: Mark {
     if @is_honored { @outputs[mark] == mark } else { @trust.sends(mark, @outputs[mark]) }
   }
-  claim every ether_type: u16 {
-    if @listed_types.has(ether_type) { listing_has_effect(ether_type) }
-  }
+  claim @listed_types.all_have_effect()
 
 // Every text shows a port's name through this. Any text can be a name, so one that isn't plain
 // could pose as the words around it, and a line break or a terminal code could forge or hide lines.

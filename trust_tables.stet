@@ -6,9 +6,7 @@ part of remarker
 pub type TrustTable { ports: Map<Text, Port>, listed_types: TypeSet = TypeSet.empty() }
   claim every name, port in @ports { port.name == name }
   claim every _, port in @ports { port.listed_types == @listed_types }
-  claim every ether_type: u16 {
-    if @listed_types.has(ether_type) { listing_has_effect(ether_type) }
-  }
+  claim @listed_types.all_have_effect()
 
 // The names of the ports, in the order that they were listed.
 pub spec fn TrustTable.names(self) -> [Text] { @ports.keys() }
