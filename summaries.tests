@@ -1,21 +1,12 @@
-fn one_of_each() -> List<Summary> {
-  rules: List<Rule> = [
-    Rule { from: 46, to: 34 },
-    Rule { from: 34, to: 34 },
-    Rule { from: 10, to: 10 },
-  ]
-  table = TrustTable.new([
-    PortSetting { name: "uplink", trust: :trusted },
-    PortSetting { name: "home", trust: :untrusted },
-    PortSetting { name: "shop", trust: :mapped(Translation { rules }) },
-    PortSetting { name: "studio", trust: :untrusted },
-  ])
+import ./tests/helpers/tables { strict_edge }
 
+fn edge_summaries() -> List<Summary> {
+  table = strict_edge(shop_rules: [(46, 34), (34, 34), (10, 10)])
   table.honoring_customer_marks(["studio"]).summaries()
 }
 
 test "the summaries say what becomes of every mark, in the table's order" {
-  expect one_of_each().map(summary => "{summary}").join("\n") == """
+  expect edge_summaries().map(summary => "{summary}").join("\n") == """
     uplink (trusted)
       unchanged: 0-63
     home (untrusted)
@@ -31,7 +22,7 @@ test "the summaries say what becomes of every mark, in the table's order" {
 }
 
 test "a summary lists the marks that can leave its port" {
-  [uplink, home, shop, studio] = one_of_each() else panic("there are four ports")
+  [uplink, home, shop, studio] = edge_summaries() else panic("there are four ports")
   expect uplink.allowed_marks().size == 64 and studio.allowed_marks().size == 64
   expect home.allowed_marks() == [0]
   expect shop.allowed_marks() == [0, 10, 34]

@@ -1,7 +1,4 @@
-fn mapped_port(name: Str, pairs: [(Mark, Mark)]) -> PortSetting {
-  rules = pairs.map(((from, to)) => Rule { from, to })
-  PortSetting { name, trust: :mapped(Translation { rules }) }
-}
+import ./tests/helpers/tables { mapped_port }
 
 fn faulty_settings() -> List<PortSetting> {
   [

@@ -1,6 +1,6 @@
 import remarker { Refusal, Remarking, UnknownPort }
-import ./samples { bleached_ping, edge, expect_refusal, expect_rewrite, frame_of }
-import ./samples { ipv6, ping, port_names }
+import ./helpers/tables { edge, port_names }
+import ./samples { bleached_ping, expect_refusal, expect_rewrite, frame_of, ipv6, ping }
 
 test "the packet behind any VLAN tags is rewritten, and the tags keep their priority" {
   tags = each("", "88a8 a064 8100 e00a", "9100 0800", "8100 8100".repeat(1000))

@@ -1,8 +1,9 @@
 // Compares packets and frames with a plain reading of the rules, which numbers their bits as the
 // RFCs do, and builds a new packet where the package edits one.
 
-import remarker { Mark, Port, Refusal, Remarking, TrustTable }
-import ./samples { addresses, bytes_of, edge, ipv6, ping, port_names, with_option }
+import remarker { Mark, Port, Refusal, Remarking }
+import ./helpers/tables { edge, port_in, port_names }
+import ./samples { addresses, bytes_of, ipv6, ping, with_option }
 
 // What the caller is told, and the bytes that it's left with.
 type Outcome = accepted(Remarking?, List<u8>) | refused(Refusal, List<u8>)
@@ -88,10 +89,6 @@ fn real_frame(port: Port, sent: [u8]) -> Outcome {
   var frame = copy sent
   told = port.rewrite_frame(edit frame) catch refusal { return :refused(refusal, frame) }
   :accepted(told, frame)
-}
-
-fn port_in(table: TrustTable, name: Str) -> Port {
-  table.port(name) else panic("{name} isn't a port")
 }
 
 fn port_named(name: Str) -> Port { port_in(edge(), name) }

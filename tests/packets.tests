@@ -1,10 +1,11 @@
 import remarker { IpVersion, Mark, Refusal, Remarking, UnknownPort }
-import ./samples { bleached_ping, bytes_of, edge, ipv6, ping, port_names, with_option }
+import ./helpers/tables { edge, port_in, port_names }
+import ./samples { bleached_ping, bytes_of, ipv6, ping, with_option }
 
 // Rewrites the packet by the port's name, and then another copy on the port itself.
 fn expect_rewrite(name: Str, before: Str, after: Str, version: IpVersion, from: Mark, to: Mark) {
   table = edge()
-  port = table.port(name) else panic("{name} isn't a port")
+  port = port_in(table, name)
   told = Remarking { version, arrived: from, leaves: to }
   var by_name = bytes_of(before), on_port = bytes_of(before)
   expect table.rewrite_packet(name, edit by_name) == told
@@ -70,7 +71,7 @@ fn bad_packets() -> List<(List<u8>, Refusal)> {
 test "a bad packet is refused on every kind of port, and doesn't change" {
   table = edge()
   name = each(port_names)
-  port = table.port(name) else panic("{name} isn't a port")
+  port = port_in(table, name)
   for (sent, refusal) in bad_packets() {
     var packet = copy sent
     expect table.rewrite_packet(name, edit packet) fails Refusal(by_name) and by_name == refusal

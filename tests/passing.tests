@@ -1,27 +1,16 @@
-import remarker { PortSetting, Refusal, Remarking, Rule, Summary, Translation, TrustTable }
-import remarker { TypeRun, UnknownPort }
+import remarker { Refusal, Remarking, Summary, TrustTable, TypeRun, UnknownPort }
+import ./helpers/tables { port_in, port_names, strict_edge }
 import ./samples { bleached_ping, expect_refusal, expect_rewrite, frame_of, ipv6, odd_types, ping }
 
-const names: List<Text> = ["uplink", "home", "shop"]
-
-fn strict() -> TrustTable {
-  rules: List<Rule> = [Rule { from: 46, to: 34 }, Rule { from: 34, to: 34 }]
-  TrustTable.new([
-    PortSetting { name: "uplink", trust: :trusted },
-    PortSetting { name: "home", trust: :untrusted },
-    PortSetting { name: "shop", trust: :mapped(Translation { rules }) },
-  ])
-}
-
 // Passes LACP and LLDP.
-fn bundled() -> TrustTable { strict().passing_frame_types([0x8809, 0x88cc]) }
+fn bundled() -> TrustTable { strict_edge().passing_frame_types([0x8809, 0x88cc]) }
 
 fn expect_passed(table: TrustTable, name: Str, rest: Str) {
   expect_rewrite(table, name, rest, rest, none)
 }
 
 test "a listed type is accepted unchanged on every port, whatever follows" {
-  expect_passed(bundled(), each(names), each("8809 0101", "88cc", "88cc {ping}"))
+  expect_passed(bundled(), each(port_names), each("8809 0101", "88cc", "88cc {ping}"))
 }
 
 test "a listed type is found behind VLAN tags, and ARP needn't be listed" {
@@ -49,8 +38,8 @@ test "a listed type inside a tag doesn't keep the packet behind it from being bl
 }
 
 test "the first table is left as it was, and an empty list adds nothing" {
-  first = strict()
-  home = first.port("home") else panic("home is a port")
+  first = strict_edge()
+  home = port_in(first, "home")
   second = first.passing_frame_types([0x8809, 0x88cc])
   expect_passed(second, "home", "8809 0101")
 
@@ -66,11 +55,11 @@ test "a second call adds to the first" {
 }
 
 test "order and repeats don't matter" {
-  expect strict().passing_frame_types([0x88cc, 0x8809, 0x88cc]) == bundled()
+  expect strict_edge().passing_frame_types([0x88cc, 0x8809, 0x88cc]) == bundled()
 }
 
 test "listing and honoring keep each other, in either order" {
-  honored = strict().honoring_customer_marks(["home"])
+  honored = strict_edge().honoring_customer_marks(["home"])
   table =
     each(bundled().honoring_customer_marks(["home"]), honored.passing_frame_types([0x8809, 0x88cc]))
   expect_passed(table, "home", "8809 0101")
@@ -85,7 +74,7 @@ test "listing and honoring keep each other, in either order" {
 }
 
 test "listing IP or a VLAN tag lets no customer's mark through, and the rest of the list counts" {
-  table = strict().passing_frame_types([0x0800, 0x86dd, 0x8100, 0x88a8, 0x9100, 0x8809])
+  table = strict_edge().passing_frame_types([0x0800, 0x86dd, 0x8100, 0x88a8, 0x9100, 0x8809])
   tags = each("", "8100 e00a", "88a8 a064", "9100 0001")
   bleached = Remarking { version: :ipv4, arrived: 46, leaves: 0 }
   expect_rewrite(table, "home", "{tags} 0800 {ping}", "{tags} 0800 {bleached_ping}", bleached)
@@ -102,7 +91,12 @@ test "listing IP or a VLAN tag lets no customer's mark through, and the rest of 
 
 test "listing IPv4 lets no damaged header through" {
   damaged = frame_of("0800 {ping.replace("316c", "316d")}")
-  expect_refusal(strict().passing_frame_types([0x0800]), each(names), damaged, :bad_checksum)
+  expect_refusal(
+    strict_edge().passing_frame_types([0x0800]),
+    each(port_names),
+    damaged,
+    :bad_checksum,
+  )
 }
 
 test "a table with listed types can be a constant" {

@@ -1,10 +1,7 @@
 // Any text can name a port, and the package's texts show names to an engineer.
 
-import remarker { PortSetting, Rule, Translation, TrustTable }
-
-fn mapped_port(name: Str, rules: [Rule]) -> PortSetting {
-  PortSetting { name, trust: :mapped(Translation { rules }) }
-}
+import remarker { Mark, PortSetting, TrustTable }
+import ./helpers/tables { mapped_port }
 
 test "a name from a file with CR LF line endings doesn't overwrite its own refusal" {
   table = TrustTable.new([PortSetting { name: "home", trust: :untrusted }])
@@ -13,7 +10,7 @@ test "a name from a file with CR LF line endings doesn't overwrite its own refus
 }
 
 test "a port's name can't pin its problem on another port" {
-  shop = mapped_port("shop is fine\nport uplink", [Rule { from: 46, to: 34 }])
+  shop = mapped_port("shop is fine\nport uplink", [(46, 34)])
   expect remarker.validate([shop]).map(problem => "{problem}")
     == [`port "shop is fine\u{a}port uplink" can output mark 34, so it has to map 34 to itself`]
 }
@@ -25,19 +22,19 @@ test "a port's name can't hide why the marked call was refused" {
   expect refusal == `port "shop\u{1b}[8m" is mapped, so its marks can't be honored as sent`
 }
 
-fn refusal_of(settings: [PortSetting]) -> Text? {
+fn building_failure(settings: [PortSetting]) -> Text? {
   _ = TrustTable.new(settings) catch e { return "{e}" }
   none
 }
 
 test "a port's name can't pose as another problem" {
-  rules = [Rule { from: 46, to: 34 }]
-  expect refusal_of([mapped_port("shop is listed more than once; port uplink", rules)])
+  rules: List<(Mark, Mark)> = [(46, 34)]
+  expect building_failure([mapped_port("shop is listed more than once; port uplink", rules)])
     == `port "shop is listed more than once; port uplink" can output mark 34, `
       + "so it has to map 34 to itself"
 
   shop = mapped_port("shop", [])
-  expect refusal_of([shop, shop, mapped_port("uplink", rules)])
+  expect building_failure([shop, shop, mapped_port("uplink", rules)])
     == "port shop is listed more than once; "
       + "port uplink can output mark 34, so it has to map 34 to itself"
 }
@@ -66,8 +63,8 @@ test "a space in a name can be seen in a failure" {
 
 // Returns every kind of text that the package writes about a port with this name.
 fn texts_about(name: Str) -> List<Text> {
-  unstable = mapped_port(name, [Rule { from: 46, to: 34 }])
-  disputed = mapped_port(name, [Rule { from: 46, to: 46 }, Rule { from: 46, to: 0 }])
+  unstable = mapped_port(name, [(46, 34)])
+  disputed = mapped_port(name, [(46, 46), (46, 0)])
   empty = TrustTable.new([])
   table = TrustTable.new([mapped_port(name, [])])
 

@@ -1,7 +1,8 @@
-// An edge, some packets, lists of frame types and two checks, for the other tests to share.
+// Some packets, lists of frame types and two checks, for the other tests to share.
 
 import codec
-import remarker { PortSetting, Refusal, Remarking, Rule, Translation, TrustTable }
+import remarker { Refusal, Remarking, TrustTable }
+import ./helpers/tables { port_in }
 
 // A ping with mark 46, which has met congestion.
 pub const ping = "45bb 0054 1c46 4000 4001 316c c000 0201 c633 6407"
@@ -19,24 +20,11 @@ pub fn bytes_of(hex: Str) -> List<u8> {
   codec.from_hex(hex.replace(" ", "")) else panic("'{hex}' isn't hex")
 }
 
-// One port of each kind. The studio is honored.
-pub const port_names: List<Text> = ["uplink", "home", "shop", "studio"]
-
-pub fn edge() -> TrustTable {
-  rules: List<Rule> = [Rule { from: 46, to: 34 }, Rule { from: 34, to: 34 }]
-  TrustTable.new([
-    PortSetting { name: "uplink", trust: :trusted },
-    PortSetting { name: "home", trust: :untrusted },
-    PortSetting { name: "shop", trust: :mapped(Translation { rules }) },
-    PortSetting { name: "studio", trust: :untrusted },
-  ]).honoring_customer_marks(["studio"])
-}
-
 pub fn frame_of(rest: Str) -> List<u8> { bytes_of("{addresses} {rest}") }
 
 // Rewrites the frame by the port's name, and then another copy on the port itself.
 pub fn expect_rewrite(table: TrustTable, name: Str, before: Str, after: Str, told: Remarking?) {
-  port = table.port(name) else panic("{name} isn't a port")
+  port = port_in(table, name)
   var by_name = frame_of(before), on_port = frame_of(before)
   expect table.rewrite_frame(name, edit by_name) == told
   expect port.rewrite_frame(edit on_port) == told
@@ -45,7 +33,7 @@ pub fn expect_rewrite(table: TrustTable, name: Str, before: Str, after: Str, tol
 
 // The frame is refused both ways, and doesn't change.
 pub fn expect_refusal(table: TrustTable, name: Str, sent: [u8], refusal: Refusal) {
-  port = table.port(name) else panic("{name} isn't a port")
+  port = port_in(table, name)
   var frame = copy sent
   expect table.rewrite_frame(name, edit frame) fails Refusal(by_name) and by_name == refusal
   expect port.rewrite_frame(edit frame) fails Refusal(on_port) and on_port == refusal

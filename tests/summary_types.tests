@@ -1,13 +1,10 @@
 // The line of a summary that shows the frame types that its port passes because they're listed.
 
 import remarker { Port, TrustTable }
-import ./samples { Stretches, edge, every_type, frame_of, odd_types, port_names, types_in }
+import ./helpers/tables { edge, port_in, port_names }
+import ./samples { Stretches, every_type, frame_of, odd_types, types_in }
 
 fn texts_of(table: TrustTable) -> List<Text> { table.summaries().map(summary => "{summary}") }
-
-fn port_in(table: TrustTable, name: Str) -> Port {
-  table.port(name) else panic("{name} isn't a port")
-}
 
 fn text_on_port(table: TrustTable, name: Str) -> Text { "{port_in(table, name).summary()}" }
 
