@@ -1,21 +1,22 @@
 import remarker { Refusal, Remarking, UnknownPort }
+import ./helpers/frame_checks { expect_frame_refusal, expect_frame_rewrite }
+import ./helpers/samples { bleached_ping, frame_of, ipv6, ping }
 import ./helpers/tables { edge, port_names }
-import ./samples { bleached_ping, expect_refusal, expect_rewrite, frame_of, ipv6, ping }
 
 test "the packet behind any VLAN tags is rewritten, and the tags keep their priority" {
   tags = each("", "88a8 a064 8100 e00a", "9100 0800", "8100 8100".repeat(1000))
   told = Remarking { version: :ipv4, arrived: 46, leaves: 0 }
-  expect_rewrite(edge(), "home", "{tags} 0800 {ping}", "{tags} 0800 {bleached_ping}", told)
+  expect_frame_rewrite(edge(), "home", "{tags} 0800 {ping}", "{tags} 0800 {bleached_ping}", told)
 }
 
 test "an IPv6 frame is rewritten" {
   told = Remarking { version: :ipv6, arrived: 46, leaves: 34 }
-  expect_rewrite(edge(), "shop", "86dd {ipv6("6bb1 2345")}", "86dd {ipv6("68b1 2345")}", told)
+  expect_frame_rewrite(edge(), "shop", "86dd {ipv6("6bb1 2345")}", "86dd {ipv6("68b1 2345")}", told)
 }
 
 test "an ARP frame has no mark, and is accepted whatever follows" {
   arp = each("8100 000a 0806 0001", "0806", "0806 {ping}")
-  expect_rewrite(edge(), each(port_names), arp, arp, none)
+  expect_frame_rewrite(edge(), each(port_names), arp, arp, none)
 }
 
 fn bad_frames() -> List<(List<u8>, Refusal)> {
@@ -37,7 +38,7 @@ fn bad_frames() -> List<(List<u8>, Refusal)> {
 test "a bad frame is refused on every kind of port, and doesn't change" {
   table = edge()
   name = each(port_names)
-  for (sent, refusal) in bad_frames() { expect_refusal(table, name, sent, refusal) }
+  for (sent, refusal) in bad_frames() { expect_frame_refusal(table, name, sent, refusal) }
 }
 
 test "an unknown port is reported before anything about the frame" {

@@ -3,7 +3,7 @@
 
 import remarker { PortSetting, TrustTable }
 import sim
-import ./samples { Stretches, every_type, odd_types, types_in }
+import ./helpers/type_lists { Stretches, every_type, odd_types, types_in }
 
 fn untrusted_ports(count: Int) -> TrustTable {
   TrustTable.new(List.filled_by(count, n => PortSetting { name: "ge-0/0/{n}", trust: :untrusted }))

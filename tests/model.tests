@@ -64,7 +64,7 @@ fn plain_problems(settings: [PortSetting]) -> List<Problem> {
   problems
 }
 
-fn expect_like_model(table: TrustTable, settings: [PortSetting], premium: [Text]) {
+fn expect_table_like_model(table: TrustTable, settings: [PortSetting], premium: [Text]) {
   summaries = table.summaries()
   expect summaries.map(summary => summary.port) == settings.map(row => row.name)
   for at, row in settings {
@@ -79,7 +79,7 @@ fn expect_like_model(table: TrustTable, settings: [PortSetting], premium: [Text]
 test "a table is refused or obeyed as the model says" (rows: List<Row>) {
   settings = rows.map(setting_of)
   if settings.all(row => is_acceptable(settings, row)) {
-    expect_like_model(TrustTable.new(settings), settings, [])
+    expect_table_like_model(TrustTable.new(settings), settings, [])
   } else {
     expect TrustTable.new(settings) fails InvalidTable { .. }
     problems = remarker.validate(settings)
@@ -105,7 +105,7 @@ test "a translation over all 64 marks is obeyed" (rules: List<Rule>, otherwise: 
   }
 
   settings = [PortSetting { name: "shop", trust: :mapped(Translation { rules: kept, otherwise }) }]
-  expect_like_model(TrustTable.new(settings), settings, [])
+  expect_table_like_model(TrustTable.new(settings), settings, [])
 }
 
 test "honoring changes the named ports, or is refused" (rows: List<Row>, names: List<Name>) {
@@ -126,5 +126,5 @@ test "honoring changes the named ports, or is refused" (rows: List<Row>, names: 
     }
   }
 
-  expect_like_model(table.honoring_customer_marks(premium), settings, premium)
+  expect_table_like_model(table.honoring_customer_marks(premium), settings, premium)
 }

@@ -2,8 +2,9 @@
 // RFCs do, and builds a new packet where the package edits one.
 
 import remarker { Mark, Port, Refusal, Remarking }
+import ./helpers/samples { addresses, bytes_of, ipv6, ping, with_option }
 import ./helpers/tables { edge, port_in, port_names }
-import ./samples { addresses, bytes_of, ipv6, ping, with_option }
+import ./helpers/type_lists { every_type }
 
 // What the caller is told, and the bytes that it's left with.
 type Outcome = accepted(Remarking?, List<u8>) | refused(Refusal, List<u8>)
@@ -94,7 +95,7 @@ fn real_frame(port: Port, sent: [u8]) -> Outcome {
 fn port_named(name: Str) -> Port { port_in(edge(), name) }
 
 // Tries the packet by itself, and in a frame that has these tags and this type.
-fn expect_like_model(port: Port, tags_and_type: Str, packet: [u8]) {
+fn expect_packet_like_model(port: Port, tags_and_type: Str, packet: [u8]) {
   expect real_packet(port, packet) == plain_packet(port, [], packet, [4, 6])
   frame = concat([bytes_of("{addresses} {tags_and_type}"), packet])
   expect real_frame(port, frame) == plain_frame(port, frame)
@@ -115,7 +116,9 @@ test "a generated packet is handled as the model says" (
   for name in port_names {
     port = port_named(name)
     for packet in packets {
-      for ether_type in ["0800", "86dd"] { expect_like_model(port, "{tags} {ether_type}", packet) }
+      for ether_type in ["0800", "86dd"] {
+        expect_packet_like_model(port, "{tags} {ether_type}", packet)
+      }
     }
   }
 }
@@ -123,8 +126,12 @@ test "a generated packet is handled as the model says" (
 test "every traffic class is rewritten as the model says" {
   port = port_named(each(port_names))
   for class in 0..256 {
-    expect_like_model(port, "0800", with_fresh_checksum(with_field(bytes_of(ping), 8, 8, class)))
-    expect_like_model(port, "86dd", with_field(bytes_of(ipv6("6fff ffff")), 4, 8, class))
+    expect_packet_like_model(
+      port,
+      "0800",
+      with_fresh_checksum(with_field(bytes_of(ping), 8, 8, class)),
+    )
+    expect_packet_like_model(port, "86dd", with_field(bytes_of(ipv6("6fff ffff")), 4, 8, class))
   }
 }
 
@@ -149,7 +156,7 @@ test "a frame that's cut anywhere, or has any bit flipped, is handled as the mod
 }
 
 test "every frame type can be listed, and is then handled as the model says" {
-  port = port_in(edge().passing_frame_types(List.filled_by(0x10000, n => u16(n))), "home")
+  port = port_in(edge().passing_frame_types(every_type()), "home")
   var frame = bytes_of("{addresses} 0000 4500 0806")
   for ether_type in 0..=0xffff {
     frame.store_be16(12, u16(ether_type))
@@ -158,9 +165,9 @@ test "every frame type can be listed, and is then handled as the model says" {
 }
 
 // These are drawn more often than chance would have it, so that lists and frames often meet.
-const notable_types: [u16; 9] = [0, 0x0800, 0x0806, 0x8100, 0x86dd, 0x8809, 0x88a8, 0x9100, 0xffff]
+const favored_types: [u16; 9] = [0, 0x0800, 0x0806, 0x8100, 0x86dd, 0x8809, 0x88a8, 0x9100, 0xffff]
 
-fn type_drawn(n: u16) -> u16 { notable_types.get(n % 16) else n }
+fn type_drawn(n: u16) -> u16 { favored_types.get(n % 16) else n }
 
 test "generated lists of types are obeyed as the model says" (
   first: List<u16>,
@@ -175,7 +182,7 @@ test "generated lists of types are obeyed as the model says" (
   for name in port_names {
     port = port_in(table, name)
     plain_port = port_named(name)
-    for ether_type in Set.of(listed + notable_types + [other]) {
+    for ether_type in Set.of(listed + favored_types + [other]) {
       for inside in ["", ping, ipv6("6bb1 2345")] {
         frame = bytes_of("{addresses} {tag} {ether_type.hex(4)} {inside}")
         expect real_frame(port, frame) == plain_frame(plain_port, frame, listed)

@@ -1,12 +1,14 @@
 import remarker { Refusal, Remarking, Summary, TrustTable, TypeRun, UnknownPort }
+import ./helpers/frame_checks { expect_frame_refusal, expect_frame_rewrite }
+import ./helpers/samples { bleached_ping, frame_of, ipv6, ping }
 import ./helpers/tables { port_in, port_names, strict_edge }
-import ./samples { bleached_ping, expect_refusal, expect_rewrite, frame_of, ipv6, odd_types, ping }
+import ./helpers/type_lists { odd_types }
 
 // Passes LACP and LLDP.
 fn bundled() -> TrustTable { strict_edge().passing_frame_types([0x8809, 0x88cc]) }
 
 fn expect_passed(table: TrustTable, name: Str, rest: Str) {
-  expect_rewrite(table, name, rest, rest, none)
+  expect_frame_rewrite(table, name, rest, rest, none)
 }
 
 test "a listed type is accepted unchanged on every port, whatever follows" {
@@ -18,12 +20,12 @@ test "a listed type is found behind VLAN tags, and ARP needn't be listed" {
 }
 
 test "a type that isn't listed is still refused" {
-  expect_refusal(bundled(), "home", frame_of("888e 0101 0000"), :unsupported_type(0x888e))
+  expect_frame_refusal(bundled(), "home", frame_of("888e 0101 0000"), :unsupported_type(0x888e))
 }
 
 test "a frame is cut short if its last type isn't all there, even if a tag holds a listed one" {
   frame = frame_of(each("88", "8100 8809"))
-  expect_refusal(bundled(), "home", frame, :cut_short(:in_frame_header))
+  expect_frame_refusal(bundled(), "home", frame, :cut_short(:in_frame_header))
 }
 
 test "an unknown port is refused, even for a listed type" {
@@ -34,7 +36,13 @@ test "an unknown port is refused, even for a listed type" {
 
 test "a listed type inside a tag doesn't keep the packet behind it from being bleached" {
   told = Remarking { version: :ipv4, arrived: 46, leaves: 0 }
-  expect_rewrite(bundled(), "home", "8100 88cc 0800 {ping}", "8100 88cc 0800 {bleached_ping}", told)
+  expect_frame_rewrite(
+    bundled(),
+    "home",
+    "8100 88cc 0800 {ping}",
+    "8100 88cc 0800 {bleached_ping}",
+    told,
+  )
 }
 
 test "the first table is left as it was, and an empty list adds nothing" {
@@ -44,8 +52,8 @@ test "the first table is left as it was, and an empty list adds nothing" {
   expect_passed(second, "home", "8809 0101")
 
   var lacp = frame_of("8809 0101")
-  expect_refusal(first, "home", lacp, :unsupported_type(0x8809))
-  expect_refusal(first.passing_frame_types([]), "home", lacp, :unsupported_type(0x8809))
+  expect_frame_refusal(first, "home", lacp, :unsupported_type(0x8809))
+  expect_frame_refusal(first.passing_frame_types([]), "home", lacp, :unsupported_type(0x8809))
   expect home.rewrite_frame(edit lacp) fails Refusal.unsupported_type(0x8809)
 }
 
@@ -64,7 +72,7 @@ test "listing and honoring keep each other, in either order" {
     each(bundled().honoring_customer_marks(["home"]), honored.passing_frame_types([0x8809, 0x88cc]))
   expect_passed(table, "home", "8809 0101")
   told = Remarking { version: :ipv4, arrived: 46, leaves: 46 }
-  expect_rewrite(table, "home", "0800 {ping}", "0800 {ping}", told)
+  expect_frame_rewrite(table, "home", "0800 {ping}", "0800 {ping}", told)
   passed_types: List<TypeRun> = [
     TypeRun { first: 0x8809, last: 0x8809 },
     TypeRun { first: 0x88cc, last: 0x88cc },
@@ -77,9 +85,9 @@ test "listing IP or a VLAN tag lets no customer's mark through, and the rest of 
   table = strict_edge().passing_frame_types([0x0800, 0x86dd, 0x8100, 0x88a8, 0x9100, 0x8809])
   tags = each("", "8100 e00a", "88a8 a064", "9100 0001")
   bleached = Remarking { version: :ipv4, arrived: 46, leaves: 0 }
-  expect_rewrite(table, "home", "{tags} 0800 {ping}", "{tags} 0800 {bleached_ping}", bleached)
+  expect_frame_rewrite(table, "home", "{tags} 0800 {ping}", "{tags} 0800 {bleached_ping}", bleached)
   mapped = Remarking { version: :ipv6, arrived: 46, leaves: 34 }
-  expect_rewrite(
+  expect_frame_rewrite(
     table,
     "shop",
     "{tags} 86dd {ipv6("6bb1 2345")}",
@@ -91,7 +99,7 @@ test "listing IP or a VLAN tag lets no customer's mark through, and the rest of 
 
 test "listing IPv4 lets no damaged header through" {
   damaged = frame_of("0800 {ping.replace("316c", "316d")}")
-  expect_refusal(
+  expect_frame_refusal(
     strict_edge().passing_frame_types([0x0800]),
     each(port_names),
     damaged,

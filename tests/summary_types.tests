@@ -1,8 +1,9 @@
 // The line of a summary that shows the frame types that its port passes because they're listed.
 
 import remarker { Port, TrustTable }
+import ./helpers/samples { frame_of }
 import ./helpers/tables { edge, port_in, port_names }
-import ./samples { Stretches, every_type, frame_of, odd_types, types_in }
+import ./helpers/type_lists { Stretches, every_type, odd_types, types_in }
 
 fn texts_of(table: TrustTable) -> List<Text> { table.summaries().map(summary => "{summary}") }
 
@@ -93,14 +94,14 @@ fn expect_true_summary(table: TrustTable, name: Str) {
 }
 
 // A list is drawn from around these as well, so that its runs often cross or touch them.
-const notable_types: [u16; 8] = [0x0001, 0x0800, 0x0806, 0x8100, 0x86dd, 0x88a8, 0x9100, 0xfffe]
+const boundary_types: [u16; 8] = [0x0001, 0x0800, 0x0806, 0x8100, 0x86dd, 0x88a8, 0x9100, 0xfffe]
 
 test "a summary shows just the types that a generated list gets through its port" (
   stretches: Stretches,
-  near_notable: List<u8>,
+  near_boundaries: List<u8>,
   port: u8,
 ) {
-  second = near_notable.map(n => u16(Int(notable_types[n % 8]) + n / 8 % 3 - 1))
+  second = near_boundaries.map(n => u16(Int(boundary_types[n % 8]) + n / 8 % 3 - 1))
   table = edge().passing_frame_types(types_in(stretches)).passing_frame_types(second)
   expect_true_summary(table, port_names[port % 4])
 }
