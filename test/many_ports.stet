@@ -1,15 +1,12 @@
 // Lists two types on tables of a real size, and honors their customers one at a time.
 
-import remarker { PortSetting, Refusal, TrustTable }
+import remarker { Refusal, TrustTable }
+import /tests/helpers/large_inputs { untrusted_ports }
 
 type Wrong { what: Text }
 
 Wrong is Shown {
   fn text(self) -> Text { @what }
-}
-
-fn untrusted_ports(count: Int) -> TrustTable {
-  TrustTable.new(List.filled_by(count, n => PortSetting { name: "ge-0/0/{n}", trust: :untrusted }))
 }
 
 // Whether the port accepts this type with no mark, or else refuses it as unsupported.

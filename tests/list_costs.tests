@@ -1,13 +1,10 @@
 // What a list of frame types costs. These count the bytes that are allocated, which is the same on
 // every machine, and is where a copy's time goes too.
 
-import remarker { PortSetting, TrustTable }
+import remarker { TrustTable }
 import sim
+import ./helpers/large_inputs { untrusted_ports }
 import ./helpers/type_lists { Stretches, every_type, odd_types, types_in }
-
-fn untrusted_ports(count: Int) -> TrustTable {
-  TrustTable.new(List.filled_by(count, n => PortSetting { name: "ge-0/0/{n}", trust: :untrusted }))
-}
 
 fn cost_of_listing(table: TrustTable, listed: [u16]) -> Int {
   sim.bytes_allocated(() => { _ = table.passing_frame_types(listed) })
