@@ -1,4 +1,4 @@
-import ./tests/helpers/tables { strict_edge }
+import ./tests/helpers/tables { lab, strict_edge }
 
 fn edge_summaries() -> List<Summary> {
   table = strict_edge(shop_rules: [(46, 34), (34, 34), (10, 10)])
@@ -26,6 +26,17 @@ test "a summary lists the marks that can leave its port" {
   expect uplink.allowed_marks().size == 64 and studio.allowed_marks().size == 64
   expect home.allowed_marks() == [0]
   expect shop.allowed_marks() == [0, 10, 34]
+}
+
+test "a port that raises best effort doesn't allow it, and its summary says so" {
+  expect lab().rewrite("lab", 0x01) == 0x21
+  summary = lab().summaries()[0]
+  expect summary.allowed_marks() == [8, 46]
+  expect "{summary}" == """
+    lab (mapped)
+      unchanged: 8, 46
+      to 8: 0-7, 9-45, 47-63
+    """
 }
 
 expect TrustTable.new([]).summaries() == []

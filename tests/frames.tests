@@ -1,7 +1,7 @@
 import remarker { Refusal, Remarking, UnknownPort }
 import ./helpers/frame_checks { expect_frame_refusal, expect_frame_rewrite }
 import ./helpers/samples { bleached_ping, frame_of, ipv6, ping }
-import ./helpers/tables { edge, port_names }
+import ./helpers/tables { edge, lab, port_names }
 
 test "the packet behind any VLAN tags is rewritten, and the tags keep their priority" {
   tags = each("", "88a8 a064 8100 e00a", "9100 0800", "8100 8100".repeat(1000))
@@ -12,6 +12,13 @@ test "the packet behind any VLAN tags is rewritten, and the tags keep their prio
 test "an IPv6 frame is rewritten" {
   told = Remarking { version: :ipv6, arrived: 46, leaves: 34 }
   expect_frame_rewrite(edge(), "shop", "86dd {ipv6("6bb1 2345")}", "86dd {ipv6("68b1 2345")}", told)
+}
+
+test "a right checksum of ffff is renewed when the mark changes, and padding is left alone" {
+  before = "8100 0064 0800 4500 0054 4e6d 4000 4001 ffff c000 0201 c633 6407 0000"
+  after = "8100 0064 0800 4520 0054 4e6d 4000 4001 ffdf c000 0201 c633 6407 0000"
+  told = Remarking { version: :ipv4, arrived: 0, leaves: 8 }
+  expect_frame_rewrite(lab(), "lab", before, after, told)
 }
 
 test "an ARP frame has no mark, and is accepted whatever follows" {

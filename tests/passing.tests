@@ -107,6 +107,23 @@ test "listing IPv4 lets no damaged header through" {
   )
 }
 
+test "a table with no ports can list types and be honored, and still has none" {
+  table = TrustTable.new([]).passing_frame_types([0x8809]).honoring_customer_marks([])
+  expect table.summaries() == []
+  var frame = frame_of("8809")
+  expect table.rewrite_frame("home", edit frame) fails UnknownPort(unknown)
+    and "{unknown}" == "port home isn't in the table"
+}
+
+test "a marked call that fails partway leaves the table that it was to replace as it was" {
+  var table = strict_edge().passing_frame_types([0x8809]), failure = ""
+  { table = table.honoring_customer_marks(["home", "shop"]) } catch e { failure = "{e}" }
+  expect failure == "port shop is mapped, so its marks can't be honored as sent"
+  expect table.rewrite("home", 0xbb) == 0x03
+  expect_passed(table, "home", "8809")
+  expect "{port_in(table, "home").summary()}".lines()[0] == "home (untrusted)"
+}
+
 test "a table with listed types can be a constant" {
   expect_passed(each(built_in, built_in_scattered), "home", "8809 0101")
 }

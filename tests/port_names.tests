@@ -39,6 +39,13 @@ test "a port's name can't pose as another problem" {
       + "port uplink can output mark 34, so it has to map 34 to itself"
 }
 
+test "a name is quoted in each of its problems" {
+  row = PortSetting { name: "a b", trust: :untrusted }
+  expect building_failure([row, row, mapped_port("a b", [(46, 0), (46, 34), (10, 8)])])
+    == `port "a b" is listed more than once; port "a b" is listed more than once; `
+      + `port "a b" has rules that disagree about mark 46`
+}
+
 fn heading_of(name: Str) -> Text {
   table = TrustTable.new([PortSetting { name, trust: :trusted }])
   "{table.summaries()[0]}".lines()[0]
@@ -50,6 +57,10 @@ test heading_of {
   "café"             => `"café" (trusted)`
   "xe-1/0/0:2.100_b" => "xe-1/0/0:2.100_b (trusted)"
   ""                 => `"" (trusted)`
+  `a\`               => `"a\" (trusted)`
+  "a,b"              => `"a,b" (trusted)`
+  `"home"`           => `"\u{22}home\u{22}" (trusted)`
+  `\u{22}`           => `"\u{5c}u{22}" (trusted)`
 }
 
 test "a space in a name can be seen in a failure" {

@@ -1,6 +1,7 @@
 // The line of a summary that shows the frame types that its port passes because they're listed.
 
 import remarker { Port, TrustTable }
+import ./helpers/frame_checks { expect_frame_refusal, expect_frame_rewrite }
 import ./helpers/samples { frame_of }
 import ./helpers/tables { edge, port_in, port_names }
 import ./helpers/type_lists { Stretches, every_type, odd_types, types_in }
@@ -48,6 +49,27 @@ test "a list of every type is shown without the six that have no effect" {
       == "  also passes frame types: 0000-07ff, 0801-0805, 0807-80ff, 8101-86dc, 86de-88a7, "
         + "88a9-90ff, 9101-ffff"
   }
+}
+
+test "types from several calls are joined into runs, around one that has no effect" {
+  table = edge()
+    .passing_frame_types([0x8847])
+    .passing_frame_types([0x8849])
+    .passing_frame_types([0x8848, 0xffff, 0x0801, 0x0800, 0x07ff, 0x0000])
+  expect text_on_port(table, "home").lines().last()
+    == "  also passes frame types: 0000, 07ff, 0801, 8847-8849, ffff"
+}
+
+test "a scattered list is shown as a few runs once its gaps are listed" {
+  scattered = edge().passing_frame_types(odd_types(2049))
+  expect_frame_rewrite(scattered, "home", "1001", "1001", none)
+  expect_frame_refusal(scattered, "home", frame_of("1000"), :unsupported_type(0x1000))
+
+  filled = scattered.passing_frame_types(odd_types(2049).map(ether_type => ether_type - 1))
+  expect_frame_rewrite(filled, "home", "1000", "1000", none)
+  expect_frame_refusal(filled, "home", frame_of("1002"), :unsupported_type(0x1002))
+  expect text_on_port(filled, "home").lines().last()
+    == "  also passes frame types: 0000-07ff, 0801-0805, 0807-1001"
 }
 
 fn read_type(text: Str) -> Int {

@@ -1,4 +1,4 @@
-// The table that most tests use, and short ways to write others.
+// The tables that the tests share, and short ways to write a row and to find a port.
 
 import remarker { Mark, Port, PortSetting, Rule, Translation, TrustTable }
 
@@ -27,4 +27,10 @@ pub fn edge() -> TrustTable { strict_edge().honoring_customer_marks(["studio"]) 
 
 pub fn port_in(table: TrustTable, name: Str) -> Port {
   table.port(name) else panic("{name} isn't a port")
+}
+
+// A table whose one port, the lab, keeps mark 46 and turns every other into 8.
+pub fn lab() -> TrustTable {
+  translation = Translation { rules: [Rule { from: 46, to: 46 }], otherwise: 8 }
+  TrustTable.new([PortSetting { name: "lab", trust: :mapped(translation) }])
 }
