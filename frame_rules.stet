@@ -19,22 +19,6 @@ pub spec fn last_type_in(frame: [u8]) -> u16 { u16(word_at(frame, packet_start(f
 
 pub spec fn packet_in(frame: [u8]) -> [u8] { frame[min(packet_start(frame), frame.size)..] }
 
-const types_without_effect: [u16; 6] = [0x0800, 0x0806, 0x8100, 0x86dd, 0x88a8, 0x9100]
-
-pub spec fn listing_has_effect(ether_type: u16) -> Bool { not types_without_effect.has(ether_type) }
-
-// This asks about six types and not all 65,536, so that the prover can try it on examples.
-spec fn TypeSet.all_have_effect(self) -> Bool {
-  every ether_type in types_without_effect { not @has(ether_type) }
-}
-
-// Whether `passing_frame_types` was given this type, and that had an effect.
-pub spec fn Port.lists(self, ether_type: u16) -> Bool { @listed_types.has(ether_type) }
-
-pub spec fn Port.lists_nothing(self) -> Bool {
-  every ether_type: u16 { not @lists(ether_type) }
-}
-
 // Whether a frame of this type is accepted with no mark.
 pub spec fn Port.passes(self, ether_type: u16) -> Bool {
   ether_type == 0x0806 or (@lists(ether_type) and ether_type != 0x0800 and ether_type != 0x86dd)

@@ -6,11 +6,15 @@ const addresses_size = 12
 const type_size = 2
 const vlan_tag_size = 4
 
-fn begins_vlan_tag(ether_type: u16) -> Bool { ether_type is 0x8100 | 0x88a8 | 0x9100 }
+const ipv4_type: u16 = 0x0800
+const ipv6_type: u16 = 0x86dd
+const arp_type: u16 = 0x0806
+const customer_tag_type: u16 = 0x8100  // 802.1Q
+const service_tag_type: u16 = 0x88a8   // 802.1ad
+const q_in_q_type: u16 = 0x9100        // The outer tag that some switches used before 802.1ad
 
-// IPv4, IPv6, ARP and VLAN tags are handled the same way whatever is listed.
-fn is_built_in(ether_type: u16) -> Bool {
-  ether_type is 0x0800 | 0x86dd | 0x0806 or begins_vlan_tag(ether_type)
+fn begins_vlan_tag(ether_type: u16) -> Bool {
+  ether_type == customer_tag_type or ether_type == service_tag_type or ether_type == q_in_q_type
 }
 
 // Rewrites, in place, a frame from the named port. Returns none for ARP or a listed type, which
@@ -46,11 +50,12 @@ pub fn Port.rewrite_frame(self, edit frame: [u8]) -> Remarking? fails Refusal {
   type_at = find_last_type(frame) else fail Refusal.cut_short(:in_frame_header)
   ether_type = frame.load_be16(type_at)
 
-  // IP comes before the list, or listing it would honor every customer without the marked call.
+  // Passing IP would honor every customer without the marked call. `passing_frame_types` keeps IP
+  // out of the list, and matching it ahead of the list is a second guard.
   announced_version = match ether_type {
-    0x0800 => 4
-    0x86dd => 6
-    0x0806 => return none  // ARP
+    remarker.ipv4_type => 4
+    remarker.ipv6_type => 6
+    remarker.arp_type => return none
     _ if @listed_types.has(ether_type) => return none
     else => fail Refusal.unsupported_type(ether_type)
   }

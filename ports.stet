@@ -26,8 +26,8 @@ pub type Port {
   // The outgoing mark for each incoming one, so that a rewrite is one lookup on any port.
   outputs: [Mark; mark_count],
   waiver: Waiver? = none,
-  // The frame types that are passed because they're listed. Each port has a copy, because a table
-  // that shared one Frozen set couldn't be a user's constant.
+  // The frame types that are passed because they're listed. Each port has a copy, so that it can be
+  // used without its table. A table that shared one Frozen set couldn't be a user's constant.
   listed_types: TypeSet = TypeSet.empty(),
 }
   claim @trust.is_sound()

@@ -3,7 +3,12 @@
 part of remarker
 
 // Ports that have passed validation.
-pub type TrustTable { ports: Map<Text, Port>, listed_types: TypeSet = TypeSet.empty() }
+pub type TrustTable {
+  ports: Map<Text, Port>,
+  // Every port has a copy of this list, and frames are checked against that. The table keeps it
+  // too, so that `passing_frame_types` can add to it once, and not again for each port.
+  listed_types: TypeSet = TypeSet.empty(),
+}
   claim every name, port in @ports { port.name == name }
   claim every _, port in @ports { port.listed_types == @listed_types }
   claim @listed_types.all_have_effect()

@@ -16,7 +16,7 @@ pub fn TrustTable.passing_frame_types(take self, ether_types: [u16]) -> TrustTab
   }
 
   var listed_types = take @listed_types
-  listed_types.extend(ether_types.filter(ether_type => not is_built_in(ether_type)))
+  listed_types.extend(ether_types.filter(ether_type => not is_without_effect(ether_type)))
 
   // A copy has none of the spare room that the set gained as it grew.
   var ports = take @ports
@@ -25,14 +25,8 @@ pub fn TrustTable.passing_frame_types(take self, ether_types: [u16]) -> TrustTab
   TrustTable { ports, listed_types }
 }
 
-// This port also lists those of these types that have an effect, and is otherwise the same.
-pub spec fn Port.adds_only(self, before: Port, added: [u16]) -> Bool {
-  @name == before.name
-    and @trust == before.trust
-    and @is_honored == before.is_honored
-    and @outputs == before.outputs
-    and every ether_type: u16 {
-      @lists(ether_type)
-        == (before.lists(ether_type) or (added.has(ether_type) and listing_has_effect(ether_type)))
-    }
+// Whether `rewrite_frame` handles this type the same way whatever is listed. Leaving such types out
+// means that no list holds IP, and that a summary shows only the types that listing lets by.
+fn is_without_effect(ether_type: u16) -> Bool {
+  [ipv4_type, ipv6_type, arp_type].has(ether_type) or begins_vlan_tag(ether_type)
 }

@@ -125,8 +125,8 @@ test "a marked call that fails partway leaves the table that it was to replace a
 }
 
 test "a table with listed types can be a constant" {
-  expect_passed(each(built_in, built_in_scattered), "home", "8809 0101")
+  expect_passed(each(constant_table, constant_scattered_table), "home", "8809 0101")
 }
 
-const built_in: TrustTable = bundled() catch _ { panic("the table is valid") }
-const built_in_scattered: TrustTable = built_in.passing_frame_types(odd_types(3000))
+const constant_table: TrustTable = bundled() catch _ { panic("the table is valid") }
+const constant_scattered_table: TrustTable = constant_table.passing_frame_types(odd_types(3000))
