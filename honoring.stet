@@ -7,7 +7,7 @@ pub data MappedPort { name: Text }
 
 MappedPort is Shown {
   fn text(self) -> Text {
-    "port {printable(@name)} is mapped, so its marks can't be honored as sent"
+    "port {written_name(@name)} is mapped, so its marks can't be honored as sent"
   }
 }
 

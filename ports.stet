@@ -39,18 +39,6 @@ pub type Port {
   }
   claim @listed_types.all_have_effect()
 
-// Every text shows a port's name through this. Any text can be a name, so one that isn't plain
-// could pose as the words around it, and a line break or a terminal code could forge or hide lines.
-fn printable(name: Str) -> Text {
-  if not name.is_empty() and name.bytes.all(is_plain) { return name }
-  escaped = error.printable(name, max_bytes: Int.max_value()).replace(`"`, `\u{22}`)
-  "\"{escaped}\""
-}
-
-fn is_plain(byte: u8) -> Bool {
-  byte.is_letter() or byte.is_digit() or byte is '-' | '_' | '.' | '/' | ':'
-}
-
 fn port_with(name: Str, trust: Trust) -> Port {
   proved require trust.is_sound()
   claim result.name == name and result.trust == trust and not result.is_honored

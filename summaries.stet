@@ -92,7 +92,7 @@ fn Summary.lines(self) -> List<Line> {
 // Each of the 64 marks appears once, in a line that says what becomes of it.
 Summary is Shown {
   fn text(self) -> Text {
-    var text = "{printable(@port)} ({@treatment.name})"
+    var text = "{written_name(@port)} ({@treatment.name})"
     for line in @lines() {
       heading = if line.to is some(output) { "to {output}" } else { "unchanged" }
       text.add("\n  {heading}: {as_ranges(line.marks)}")

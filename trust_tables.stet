@@ -19,7 +19,7 @@ pub spec fn TrustTable.names(self) -> [Text] { @ports.keys() }
 pub data UnknownPort { name: Text }
 
 UnknownPort is Shown {
-  fn text(self) -> Text { "port {printable(@name)} isn't in the table" }
+  fn text(self) -> Text { "port {written_name(@name)} isn't in the table" }
 }
 
 pub data InvalidTable { problems: List<Problem> }

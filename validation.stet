@@ -17,7 +17,7 @@ pub data Problem { port: Text, fault: Fault }
 
 Problem is Shown {
   fn text(self) -> Text {
-    name = printable(@port)
+    name = written_name(@port)
     match @fault {
       :listed_again => "port {name} is listed more than once"
       :disputed(mark) => "port {name} has rules that disagree about mark {mark}"

@@ -27,7 +27,7 @@ test "a refusal says what to mend" {
 }
 
 test "each problem's wording has its own port and mark" (port: Text, mark: Mark) {
-  name = printable(port)
+  name = written_name(port)
   expect "{Problem { port, fault: :listed_again }}" == "port {name} is listed more than once"
   expect "{Problem { port, fault: :disputed(mark) }}"
     == "port {name} has rules that disagree about mark {mark}"

@@ -76,7 +76,7 @@ test "no generated list makes honoring one port at a time twice as costly" (stre
   expect cost_of_honoring(types_in(stretches)) <= 2 * cost_of_honoring([])
 }
 
-test "nor does the longest or the most scattered list" {
+test "the longest and the most scattered lists don't make honoring twice as costly" {
   listed = each(every_type(), odd_types(2048), odd_types(0x8000))
   expect cost_of_honoring(listed) <= 2 * cost_of_honoring([])
 }

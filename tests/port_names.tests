@@ -61,6 +61,30 @@ test heading_of {
   "a,b"              => `"a,b" (trusted)`
   `"home"`           => `"\u{22}home\u{22}" (trusted)`
   `\u{22}`           => `"\u{5c}u{22}" (trusted)`
+  "ge-0/0/1 Zürich"  => `"ge-0/0/1 Zürich" (trusted)`
+  `edge\1 "a"`       => `"edge\1 \u{22}a\u{22}" (trusted)`
+  "a\rb"             => `"a\u{d}b" (trusted)`
+  "\u{1b}[8mhidden"  => `"\u{1b}[8mhidden" (trusted)`
+  "\u{202e}reversed" => `"\u{202e}reversed" (trusted)`
+}
+
+test "a name that spells out an escape isn't shown as the name that has the character" {
+  expect heading_of(`home\u{d}`) != heading_of("home\r")
+  expect heading_of(`home\u{22}`) != heading_of(`home"`)
+}
+
+test "a long name is shown in full" {
+  name = "ge-0/0/1 ".repeat(10_000)
+  expect heading_of(name) == "\"{name}\" (trusted)"
+}
+
+test "a port's name can't forge the lines of a summary" {
+  name = "home (untrusted)\n  unchanged: 0\n  to 0: 1-63\nuplink"
+  table = TrustTable.new([PortSetting { name, trust: :trusted }])
+  expect "{table.summaries()[0]}".lines() == [
+    `"home (untrusted)\u{a}  unchanged: 0\u{a}  to 0: 1-63\u{a}uplink" (trusted)`,
+    "  unchanged: 0-63",
+  ]
 }
 
 test "a space in a name can be seen in a failure" {
@@ -183,7 +207,7 @@ test "every text is safe to print, and shows the exact name and where it ends" (
   expect_readable(name_of(pieces))
 }
 
-test "so it is for every ASCII character, alone or in a plain name" {
+test "a name can be read out of every text, whichever ASCII character it has, and wherever" {
   for code in 0..128 {
     char = Char(u8(code))
     for name in ["{char}", "{char}a", "a{char}", "a{char}b"] { expect_readable(name) }

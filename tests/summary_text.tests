@@ -81,7 +81,10 @@ test "the text is true of a port that has one output, for every output" {
   }
 }
 
-test "the text of any summary reads back" (treatment: Treatment, outputs: [Mark; 64]) {
+test "a summary with any outputs and no list reads back" (
+  treatment: Treatment,
+  outputs: [Mark; 64],
+) {
   text = "{Summary { port: "shop", treatment, outputs }}"
   expect text.lines()[0] == "shop ({treatment.name})"
   expect read_outputs(text) == outputs.map(mark => Int(mark))
@@ -97,38 +100,7 @@ test "a port that changes every mark has no line for unchanged ones" {
     """
 }
 
-test "a port's name can't forge the lines of a summary" {
-  name = "home (untrusted)\n  unchanged: 0\n  to 0: 1-63\nuplink"
-  table = TrustTable.new([PortSetting { name, trust: :trusted }])
-  expect "{table.summaries()[0]}".lines() == [
-    `"home (untrusted)\u{a}  unchanged: 0\u{a}  to 0: 1-63\u{a}uplink" (trusted)`,
-    "  unchanged: 0-63",
-  ]
-}
-
-fn heading_for(name: Str) -> Text {
-  "{Summary { port: name, treatment: :trusted, outputs: [0; 64] }}".lines()[0]
-}
-
-test heading_for {
-  "ge-0/0/1 Zürich"  => `"ge-0/0/1 Zürich" (trusted)`
-  `edge\1 "a"`       => `"edge\1 \u{22}a\u{22}" (trusted)`
-  "a\rb"             => `"a\u{d}b" (trusted)`
-  "\u{1b}[8mhidden"  => `"\u{1b}[8mhidden" (trusted)`
-  "\u{202e}reversed" => `"\u{202e}reversed" (trusted)`
-}
-
-test "a name that spells out an escape isn't shown as the name that has the character" {
-  expect heading_for(`home\u{d}`) != heading_for("home\r")
-  expect heading_for(`home\u{22}`) != heading_for(`home"`)
-}
-
-test "a long name is shown in full" {
-  name = "ge-0/0/1 ".repeat(10_000)
-  expect heading_for(name) == "\"{name}\" (trusted)"
-}
-
-test "the text reads back whatever the port is named" (summary: Summary) {
+test "the text of any summary is safe to print, and its marks read back" (summary: Summary) {
   text = "{summary}"
   expect text.lines()[0].ends_with(" ({summary.treatment.name})")
 

@@ -128,7 +128,7 @@ test "a summary shows just the types that a generated list gets through its port
   expect_true_summary(table, port_names[port % 4])
 }
 
-test "so it does for the longest and the most scattered lists" {
+test "a summary shows just the types that the longest and the most scattered lists get through" {
   even_types = odd_types(0x8000).map(ether_type => ether_type - 1)
   first = each(every_type(), odd_types(2048), odd_types(2049), odd_types(0x8000), even_types)
   expect_true_summary(edge().passing_frame_types(first), "home")
