@@ -10,4 +10,4 @@ import error
 
 part marks, translations, port_names, ports, validation, trust_tables, honoring, summaries
 part refusals, checksums, packet_rules, packets, frame_rules, frames
-part type_runs, type_sets, listing_rules, listing
+part runs, type_sets, listing_rules, listing

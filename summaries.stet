@@ -95,45 +95,15 @@ Summary is Shown {
     var text = "{written_name(@port)} ({@treatment.name})"
     for line in @lines() {
       heading = if line.to is some(output) { "to {output}" } else { "unchanged" }
-      text.add("\n  {heading}: {as_ranges(line.marks)}")
+      text.add("\n  {heading}: ")
+      write_runs(edit text, runs_of(line.marks), write_mark)
     }
 
     if not @passed_types.is_empty() {
-      text.add("\n  also passes frame types: {@passed_types.map(as_hex).join(", ")}")
+      text.add("\n  also passes frame types: ")
+      write_runs(edit text, @passed_types, write_type)
     }
 
     text
   }
-}
-
-// Writes a run as in "8809" or "8847-8848".
-fn as_hex(run: TypeRun) -> Text {
-  if run.first == run.last { run.first.hex(4) } else { "{run.first.hex(4)}-{run.last.hex(4)}" }
-}
-
-// Writes marks that are in rising order as in "1-9, 11, 47-63".
-fn as_ranges(marks: [Mark]) -> Text {
-  ranges_of(marks)
-    .map(((low, high)) => if low == high { "{low}" } else { "{low}-{high}" })
-    .join(", ")
-}
-
-// Returns the first and last of each run of consecutive marks.
-fn ranges_of(marks: [Mark]) -> List<(Mark, Mark)> {
-  claim every mark: Mark {
-    marks.has(mark) == any range in result { range.0 <= mark <= range.1 }
-  }
-
-  var ranges = List<(Mark, Mark)>()
-  for mark in marks {
-    invariant every range in ranges { range.0 <= range.1 }
-
-    if edit ranges.last() is some(range) and range.1 + 1 == mark {
-      range.1 = mark
-    } else {
-      ranges.push((mark, mark))
-    }
-  }
-
-  ranges
 }

@@ -40,4 +40,3 @@ test "a port that raises best effort doesn't allow it, and its summary says so" 
 }
 
 expect TrustTable.new([]).summaries() == []
-expect as_ranges([0, 1, 3, 62, 63]) == "0-1, 3, 62-63"

@@ -1,26 +1,12 @@
 // Reads a summary's text back as an engineer would, and compares it with what the port does.
 
 import remarker { Mark, PortSetting, Rule, Summary, Translation, Treatment, TrustTable }
+import ./helpers/reading_runs { read_runs }
 
 fn read_mark(text: Str) -> Int {
   mark = text.to_int() else panic("'{text}' isn't a number")
   expect text == "{mark}" and 0 <= mark < 64
   mark
-}
-
-// Reads a list such as "1-9, 11". Its ranges have to rise, and be as long as they can.
-fn read_marks(text: Str) -> List<Int> {
-  var marks = List<Int>()
-  for range in text.split_text(", ") {
-    (first, last) = range.cut('-')
-    low = read_mark(first)
-    high = read_mark(last else first)
-    expect (last is none) or low < high
-    if marks.last() is some(previous) { expect previous + 1 < low }
-    for mark in low..=high { marks.push(mark) }
-  }
-
-  marks
 }
 
 // Returns the output that the text gives for each mark, and expects it to give exactly one.
@@ -36,7 +22,7 @@ fn read_outputs(text: Str) -> List<Int> {
       expect heading == "  unchanged" and at == 0
     }
 
-    for mark in read_marks(marks else panic("'{line}' lists no marks")) {
+    for mark in read_runs(marks else panic("'{line}' lists no marks"), read_mark) {
       expect not outputs.has(mark) and to != mark
       outputs[mark] = to else mark
     }
@@ -67,7 +53,7 @@ test "the text is true of a port that changes one mark, for every mark and outpu
   }
 }
 
-test "the text is true of a port that changes a range of marks, for every range" {
+test "the text is true of a port that changes a run of marks, for every run" {
   for low in 0..64 {
     for high in low..64 {
       expect_true_text(sending(low, high, to: (low + high + 32) % 64))

@@ -2,6 +2,7 @@
 
 import remarker { Port, TrustTable }
 import ./helpers/frame_checks { expect_frame_refusal, expect_frame_rewrite }
+import ./helpers/reading_runs { read_runs }
 import ./helpers/samples { frame_of }
 import ./helpers/tables { edge, port_in, port_names }
 import ./helpers/type_lists { Stretches, every_type, odd_types, types_in }
@@ -78,22 +79,12 @@ fn read_type(text: Str) -> Int {
   ether_type
 }
 
-// Reads what a summary has gained. Its runs have to rise, and be as long as they can.
-fn read_types(text: Str, without_list: Str) -> List<Int> {
-  var types = List<Int>()
-  if text == without_list { return types }
+// Returns the types on the line that a summary has gained.
+fn gained_types(text: Str, without_list: Str) -> List<Int> {
+  if text == without_list { return [] }
   runs = text.strip_prefix("{without_list}\n  also passes frame types: ")
     else panic("more than the last line has changed")
-  for run in runs.split_text(", ") {
-    (first, last) = run.cut('-')
-    low = read_type(first)
-    high = read_type(last else first)
-    expect (last is none) or low < high
-    if types.last() is some(previous) { expect previous + 1 < low }
-    for ether_type in low..=high { types.push(ether_type) }
-  }
-
-  types
+  read_runs(runs, read_type)
 }
 
 fn accepts(port: Port, edit frame: [u8]) -> Bool {
@@ -111,7 +102,7 @@ fn expect_true_summary(table: TrustTable, name: Str) {
     if accepts(port, edit frame) and not accepts(plain_port, edit frame) { passed.push(ether_type) }
   }
 
-  expect read_types("{port.summary()}", "{plain_port.summary()}") == passed
+  expect gained_types("{port.summary()}", "{plain_port.summary()}") == passed
   expect table.summaries().has(port.summary())
 }
 
