@@ -150,8 +150,11 @@ names without that cost, check each with `table.port(name)`, and give the rest t
 
 It's an opt-out. To ban it, put this in your program's package.stet:
 
-    limits
-      nobody may use edge/remarker.TrustTable.honoring_customer_marks
+<!-- test/ban.sh tries this ban on one copy -->
+```
+limits
+  nobody may use edge/remarker.TrustTable.honoring_customer_marks
+```
 
 To allow it in one module, write `only src/premium` in place of `nobody`.
 
@@ -159,8 +162,11 @@ To allow it in one module, write `only src/premium` in place of `nobody`.
 that adds it again under another name can still make the call through that one. This ban covers
 every copy:
 
-    limits
-      nobody may use other opt-outs
+<!-- test/ban.sh tries this ban on every copy -->
+```
+limits
+  nobody may use other opt-outs
+```
 
 It also refuses every other opt-out that no line names, from Stet's libraries or any package, such
 as `system.any_path`. Stet exempts only a few that ordinary programs need. To allow one, give it a
