@@ -32,6 +32,8 @@ fn tidied(take runs: List<Run>) -> List<Run> {
   var tidy = List<Run>()
   for at, run in runs {
     invariant every other: u16 { runs_have(tidy, other) == runs_have(runs[..at], other) }
+
+    // The runs come in rising order, so `add_run` keeps them tidy.
     invariant are_tidy(tidy)
     invariant every kept in tidy {
       every later in runs[at..] { kept.first <= later.first }
